@@ -1,0 +1,31 @@
+// Who may see what. An account is an estate, and it may do anything with its own rows. Other
+// modules look inside a row only through a Viewer.
+
+import server/http
+import server/private_rows { Private, Reader }
+import server/saved_state { Tx }
+
+// Which estate is asking. The field is private, so that handlers can't read a row themselves.
+pub check Viewer { reader: Reader }
+
+pub fn viewer_for(caller: http.SignedIn<Text>) -> Viewer {
+  claim result.reader.owner == caller.id
+
+  Viewer { reader: private_rows.read_as(caller.id) }
+}
+
+// The estate that a change is for, which a handler can't set.
+pub fn writer_for(tx: Tx) -> Viewer {
+  claim result.reader.owner == tx.user_id
+
+  Viewer { reader: private_rows.read_as(tx.user_id) }
+}
+
+pub fn Viewer.estate(self) -> Str { @reader.owner }
+
+// Returns a row that was found under the viewer's own key.
+pub fn Viewer.open<T: Copy + Owned>(self, stored: Private<T>) -> T {
+  claim stored.owner == @reader.owner
+
+  stored.read(@reader) else panic("a row under an estate's key belongs to that estate")
+}

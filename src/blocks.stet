@@ -1,0 +1,66 @@
+// The routes that set up an estate's blocks.
+import error
+import json { Json }
+import tzdata
+import server/http { Request, Response, SignedIn }
+import server/private_rows { Private }
+import server/verbs { Verbs }
+import ./access
+import ./state { Block, BlockName, Settings, database }
+import ./weather { Celsius, Thresholds }
+
+pub fn add_routes(edit router: http.Router<Text>) {
+  router.read("GET /blocks", list)
+  router.write("PUT /blocks/:block", save)
+}
+
+data BlockReply is Json {
+  block: Text,
+  zone: Text,
+  base_c: Celsius,
+  cap_c: Celsius,
+  frost_c: Celsius,
+}
+
+fn BlockReply.new(block: Str, settings: Settings) -> BlockReply {
+  Thresholds { base, cap, frost } = settings.thresholds
+  BlockReply { block, zone: settings.zone, base_c: base, cap_c: cap, frost_c: frost }
+}
+
+data BlocksReply is Json { blocks: List<BlockReply> }
+
+fn list(caller: SignedIn<Text>, request: Request) -> BlocksReply {
+  database.read(request, state => {
+    viewer = access.viewer_for(caller)
+    rows = state.blocks.all().under(viewer.estate()).to_list()
+    BlocksReply {
+      blocks: rows.map((((_, name), row)) => BlockReply(name, viewer.open(row).settings)),
+    }
+  })
+}
+
+data WantedSettings is Json {
+  zone: Text,
+  base_c: Celsius = 10,
+  cap_c: Celsius = 30,
+  frost_c: Celsius = 0,
+}
+
+fn WantedSettings.checked(self) -> Settings {
+  _ = error.check_field("zone", tzdata.load(@zone), "must be a time zone, such as Europe/Paris")
+  if @cap_c <= @base_c {
+    fail error.with_field(error.bad_request("must be above base_c"), "cap_c")
+  }
+
+  Settings { zone: @zone, thresholds: Thresholds { base: @base_c, cap: @cap_c, frost: @frost_c } }
+}
+
+// Adds a block, or replaces its settings.
+fn save(caller: SignedIn<Text>, request: Request, block: Str, wanted: WantedSettings) -> Response {
+  name = error.check_field("block", BlockName.of(block), "must be 1 to 64 of a-z, 0-9, - and _")
+  settings = wanted.checked()
+  database.write(request, caller, (state, tx) => {
+    state.blocks.put((tx.user_id, name), Private(tx.user_id, Block { settings }))
+    http.json_of(200, BlockReply(name, settings))
+  })
+}

@@ -1,0 +1,18 @@
+// Helpers for the tests that run the real server on a simulated network, disk and clock.
+import server/scenarios { Reply, TestClient, anonymous, as_user }
+import ./main
+
+pub fn with_server(scenario: fn()) { scenarios.run(main.main, scenario) }
+
+pub fn sign_up(name: Str) -> TestClient {
+  as_user(name).with_login(anonymous().post("/join", "name={name}&password={name}+password", :form))
+}
+
+pub fn log_in(name: Str) -> TestClient {
+  as_user(name)
+    .with_login(anonymous().post("/login", "name={name}&password={name}+password", :form))
+}
+
+pub fn add_block(estate: TestClient, name: Str, zone: Str = "UTC") {
+  expect estate.put("/blocks/{name}", "\{\"zone\":\"{zone}\"}").status() == 200
+}
