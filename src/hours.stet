@@ -1,0 +1,70 @@
+// Fills the gaps in one day's hourly temperatures. Nothing here is given another day's hours.
+import ./weather { Celsius }
+
+pub type Hour = measured(Celsius) | estimated(Celsius) | missing
+
+pub fn Hour.temperature(self) -> Celsius? {
+  match self {
+    :measured(temperature) | :estimated(temperature) => temperature
+    :missing => none
+  }
+}
+
+// Whether the gap that `at` is in runs to the start of the day or to its end.
+pub spec fn reaches_midnight(measured: [Celsius?], at: Int) -> Bool {
+  (every i in 0..measured.size {
+    if i <= at { measured[i] is none }
+  })
+    or (every i in 0..measured.size {
+      if i >= at { measured[i] is none }
+    })
+}
+
+// Whether `left` and `right` are measured hours with nothing but a gap between them.
+spec fn are_neighbors(measured: [Celsius?], left: Int, right: Int) -> Bool {
+  0 <= left < right < measured.size
+    and measured[left] is not none
+    and measured[right] is not none
+    and every i in left + 1..right { measured[i] is none }
+}
+
+// Returns one hour of a day, in which `measured` is none for each hour that has no reading.
+pub fn hour_at(measured: [Celsius?], at: Size) -> Hour {
+  require at < measured.size
+
+  // What was measured is kept, and nothing else is passed off as measured.
+  claim if measured[at] is some(t) { result == :measured(t) } else { result is not :measured(_) }
+
+  // A gap is filled unless it reaches midnight.
+  claim (result is :missing) == reaches_midnight(measured, at)
+
+  // An estimate is on the line between its neighbors, and is never warmer or colder than both.
+  claim every left in 0..at {
+    every right in at + 1..measured.size {
+      if are_neighbors(measured, left, right)
+          and measured[left] is some(a)
+          and measured[right] is some(b) {
+        result is :estimated(t)
+          and t.units == a.units + ((b.units - a.units) * (at - left)).floor_div(right - left)
+          and min(a, b) <= t <= max(a, b)
+      }
+    }
+  }
+
+  if measured[at] is some(temperature) { return :measured(temperature) }
+  left = measured[..at].find_last_where(hour => hour is not none) else return :missing
+  right = at + (measured[at..].find_where(hour => hour is not none) else return :missing)
+  (some(earlier), some(later)) =
+    (measured[left], measured[right]) else panic("both were just found")
+
+  // Rounding down means that an hour is below a frost threshold exactly when the true line is.
+  rise = ((later.units - earlier.units) * (at - left)).floor_div(right - left)
+  :estimated(Celsius.units(earlier.units + rise))
+}
+
+pub fn fill_gaps(measured: [Celsius?]) -> List<Hour> {
+  claim result.size == measured.size
+  claim every at in 0..measured.size { result[at] == hour_at(measured, at) }
+
+  List.filled_by(measured.size, at => hour_at(measured, at))
+}
