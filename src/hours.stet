@@ -11,7 +11,7 @@ pub fn Hour.temperature(self) -> Celsius? {
 }
 
 // Whether the gap that `at` is in runs to the start of the day or to its end.
-pub spec fn reaches_midnight(measured: [Celsius?], at: Int) -> Bool {
+spec fn reaches_midnight(measured: [Celsius?], at: Int) -> Bool {
   (every i in 0..measured.size {
     if i <= at { measured[i] is none }
   })
@@ -29,7 +29,7 @@ spec fn are_neighbors(measured: [Celsius?], left: Int, right: Int) -> Bool {
 }
 
 // Returns one hour of a day, in which `measured` is none for each hour that has no reading.
-pub fn hour_at(measured: [Celsius?], at: Size) -> Hour {
+fn hour_at(measured: [Celsius?], at: Size) -> Hour {
   require at < measured.size
 
   // What was measured is kept, and nothing else is passed off as measured.
@@ -65,6 +65,12 @@ pub fn hour_at(measured: [Celsius?], at: Size) -> Hour {
 pub fn fill_gaps(measured: [Celsius?]) -> List<Hour> {
   claim result.size == measured.size
   claim every at in 0..measured.size { result[at] == hour_at(measured, at) }
+
+  // So an hour is left missing exactly when the day's first hour or its last has no reading.
+  claim if not measured.is_empty() {
+    result.any(hour => hour is :missing)
+      == (measured[0] is none or measured[measured.size - 1] is none)
+  }
 
   List.filled_by(measured.size, at => hour_at(measured, at))
 }

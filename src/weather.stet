@@ -1,7 +1,13 @@
 // The quantities that the rest of the program works with.
+import time
 
 // Wider than any air temperature on record, but not as wide as a logger's error codes, such as -99.
 pub type Celsius = Decimal(2) where -90 <= it <= 70
 
 // Warmth counts from `base` up to `cap`, and an hour that's colder than `frost` is a frost hour.
 pub data Thresholds { base: Celsius, cap: Celsius, frost: Celsius } where base < cap
+
+pub data Reading { at: Moment, temperature: Celsius }
+
+// A logger whose clock is outside these years has lost track of the time.
+pub type Date = time.Date where 1970 <= it.year <= 2099

@@ -1,0 +1,135 @@
+import random
+import tzdata
+
+const usual = Thresholds { base: 10, cap: 30, frost: 0 }
+
+fn at(timestamp: Str) -> Moment { time.parse(timestamp) else panic("that's a timestamp") }
+
+fn hourly(first: Str, count: Int, temperature: Celsius) -> List<Reading> {
+  List.filled_by(count, hour => Reading { at: at(first) + 1h * hour, temperature })
+}
+
+fn day_in(zone_name: Str, date: Str, readings: [Reading]) -> Totals {
+  local = tzdata.load(zone_name) else panic("that's a zone")
+  work_out(readings, local, time.Date.parse(date) else panic("that's a date"), usual)
+}
+
+test "a gap across local midnight leaves both days incomplete, and no others" {
+  readings =
+    hourly("2026-06-01T00:00:00+02:00", 22, 20) + hourly("2026-06-02T03:00:00+02:00", 45, 20)
+  expect day_in("Europe/Paris", "2026-06-01", readings).missing_hours == 2
+  expect day_in("Europe/Paris", "2026-06-02", readings).missing_hours == 3
+  expect day_in("Europe/Paris", "2026-06-03", readings).status() == :measured
+}
+
+test "a reading at midnight belongs to the new day, and doesn't fill the old one" {
+  readings = hourly("2026-06-01T00:00:00Z", 23, 20) + hourly("2026-06-02T00:00:00Z", 24, 20)
+  expect day_in("UTC", "2026-06-01", readings).status() == :incomplete
+  expect day_in("UTC", "2026-06-02", readings).status() == :measured
+}
+
+test "a gap across midnight UTC is filled where that's the afternoon" {
+  readings =
+    hourly("2026-06-01T00:00:00-07:00", 15, 20) + hourly("2026-06-01T19:00:00-07:00", 5, 20)
+  totals = day_in("America/Los_Angeles", "2026-06-01", readings)
+  expect totals.status() == :estimated and totals.estimated_hours == 4 and totals.degree_days == 10
+}
+
+test "a day of frost has as many frost hours as its clocks give it" {
+  for (zone_name, date, hour_count) in [
+    ("Europe/Paris", "2026-03-29", 23),
+    ("Europe/Paris", "2026-10-25", 25),
+    ("America/Santiago", "2026-09-06", 23),  // Its midnight is skipped.
+    ("America/Santiago", "2026-04-04", 25),
+    ("Australia/Adelaide", "2026-07-01", 24),
+    ("Australia/Lord_Howe", "2026-10-04", 23),  // It has 23.5 hours.
+    ("Pacific/Apia", "2011-12-30", 0),
+  ] {
+    readings = List.filled_by(72, i => Reading {
+      at: at("{date}T00:00:00Z") + 1h * (i - 24),
+      temperature: -3,
+    })
+
+    totals = day_in(zone_name, date, readings)
+    expect totals.hours == hour_count and totals.frost_hours == hour_count
+    expect totals.status() == :measured
+  }
+}
+
+test "where clocks went back across midnight, the repeated hour stays with its own date" {
+  // At 00:01 on the 7th, St. John's went back to 23:01 on the 6th.
+  repeated = [Reading { at: at("2010-11-06T23:30:00-03:30"), temperature: -5 }]
+  expect day_in("America/St_Johns", "2010-11-06", repeated).frost_hours == 1
+  expect day_in("America/St_Johns", "2010-11-07", repeated).known_frost_hours() is none
+}
+
+test "an hour with several readings has their mean" {
+  start = at("2026-04-01T04:00:00Z")
+  first = Reading { at: start, temperature: -1 }
+  second = Reading { at: start + 59m, temperature: 1 }
+  expect day_in("UTC", "2026-04-01", [first, second]).frost_hours == 0
+  expect day_in("UTC", "2026-04-01", [first, Reading { ..second, temperature: 0.99 }]).frost_hours
+    == 1
+}
+
+type Temperature = Int where -10 <= it <= 45
+type Minute = Int where -120 <= it < 26 * 60
+
+// A plain version in floats, written from the README. It takes minutes since the day began, and
+// returns each hour's temperature.
+fn model(readings: [(Minute, Temperature)], hour_count: Int) -> List<F64?> {
+  var known = List<(Int, F64)>(), temperatures = List<F64?>.filled(hour_count, none)
+  for hour in 0..hour_count {
+    inside = readings.filter(((minute, _)) => hour * 60 <= minute < hour * 60 + 60)
+    if inside.is_empty() { continue }
+    average = F64(inside.sum(((_, degrees)) => degrees)) / F64(inside.size)
+    if known.last() is some((last_hour, last)) {
+      for gap in last_hour + 1..hour {
+        temperatures[gap] = last + (average - last) * F64(gap - last_hour) / F64(hour - last_hour)
+      }
+    }
+
+    temperatures[hour] = average
+    known.push((hour, average))
+  }
+
+  temperatures
+}
+
+test "any day agrees with a plain version, in any order of readings" (
+  scattered: List<(Minute, Temperature)>,
+  first: Temperature?,
+  last: Temperature?,
+  seed: u64,
+) {
+  (date, midnight, hour_count) = each(
+    ("2026-03-29", "2026-03-29T00:00:00+01:00", 23),
+    ("2026-07-14", "2026-07-14T00:00:00+02:00", 24),
+    ("2026-10-25", "2026-10-25T00:00:00+02:00", 25),
+  )
+
+  // Few days would be complete by chance.
+  var given = copy scattered
+  if first is some(degrees) { given.push((0, degrees)) }
+  if last is some(degrees) { given.push((hour_count * 60 - 1, degrees)) }
+
+  var readings = given.map(((minute, degrees)) => Reading {
+    at: at(midnight) + 1m * minute,
+    temperature: Celsius(degrees),
+  })
+
+  totals = day_in("Europe/Paris", date, readings)
+  var rng = random.new(seed)
+  rng.shuffle(edit readings)
+  expect day_in("Europe/Paris", date, readings) == totals
+
+  known = model(given, hour_count).filter_map(temperature => temperature)
+  expect totals.missing_hours == hour_count - known.size
+
+  // The program rounds an hour's mean down to a hundredth, and then an estimate.
+  expect known.count(t => t < -0.000001) <= totals.frost_hours <= known.count(t => t < 0.01)
+  if totals.degree_days is some(degree_days) {
+    exact = known.sum(t => t.clamp(10.0, 30.0) - 10.0) / F64(hour_count)
+    expect exact - 0.025 <= F64(degree_days) <= exact + 0.0051
+  }
+}
