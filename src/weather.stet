@@ -1,8 +1,10 @@
 // The quantities that the rest of the program works with.
 import time
 
+pub type Degrees = Decimal(2)
+
 // Wider than any air temperature on record, but not as wide as a logger's error codes, such as -99.
-pub type Celsius = Decimal(2) where -90 <= it <= 70
+pub type Celsius = Degrees where -90 <= it <= 70
 
 // Warmth counts from `base` up to `cap`, and an hour that's colder than `frost` is a frost hour.
 pub data Thresholds { base: Celsius, cap: Celsius, frost: Celsius } where base < cap

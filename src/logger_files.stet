@@ -1,0 +1,57 @@
+// Reads a field logger's file, which is CSV with the columns `time` and `temperature_c`.
+import csv
+import time
+import ./weather { Celsius, Date, Degrees, Reading }
+
+const max_columns = 1_000
+
+pub data LoggerFile { readings: List<Reading>, blank_rows: Int }
+
+pub data BadFile { line: Int, reason: Text }
+
+pub fn read(contents: [u8]) -> LoggerFile fails BadFile {
+  // Only ASCII matters in our two columns, so the others may be in any encoding.
+  read_rows(contents.utf8_lossy()) catch csv.ParseError(e) {
+    fail BadFile { line: e.line, reason: e.kind.message().text() }
+  }
+}
+
+fn read_rows(text: Str) -> LoggerFile {
+  var rows = csv.named_reader(text, ',', max_cells: max_columns)
+  rows.rename_columns(name => name.trim().lower_ascii())
+  (some(time_column), some(temperature_column)) = (
+    rows.names.find("time"),
+    rows.names.find("temperature_c"),
+  ) else fail BadFile { line: 1, reason: "the header must have the columns time and temperature_c" }
+
+  var file = LoggerFile { readings: [], blank_rows: 0 }
+  while rows.next() {
+    // A logger leaves this blank when its sensor doesn't answer, which is just a gap.
+    cell = rows.row[temperature_column].trim()
+    if cell.is_empty() {
+      file.blank_rows += 1
+      continue
+    }
+
+    at = parse_time(rows.row[time_column].trim()) else fail BadFile {
+      line: rows.line,
+      reason: "time must be from 1970 to 2099 and have an offset, as in 2026-04-01T05:00:00+02:00",
+    }
+
+    temperature = parse_temperature(cell)
+      else fail BadFile { line: rows.line, reason: "temperature_c must be a number from -90 to 70" }
+    file.readings.push(Reading { at, temperature })
+  }
+
+  file
+}
+
+fn parse_time(cell: Str) -> Moment? {
+  at = try time.parse(cell)
+  if Date.of(time.date(at)) is none { none } else { at }
+}
+
+// Loggers often print more digits than they can measure, so this rounds to a hundredth.
+fn parse_temperature(cell: Str) -> Celsius? {
+  Celsius.of(try Degrees.from_float(try cell.to_float(), :half_even))
+}

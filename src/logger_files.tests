@@ -1,0 +1,55 @@
+fn reading(timestamp: Str, temperature: Celsius) -> Reading {
+  Reading { at: time.parse(timestamp) else panic("that's a timestamp"), temperature }
+}
+
+test "the two columns are found by name, and the others are ignored" {
+  text = "\u{feff}battery, Temperature_C,Time\r\n3.6, -1.5 ,2026-04-01T05:00:00+02:00\r\n"
+  expect read(text).readings == [reading("2026-04-01T03:00:00Z", -1.5)]
+}
+
+test "another column may be in Latin-1" {
+  contents = concat(["time,temperature_c,soil ", [u8(0xb0)], "C\n2026-04-01T05:00:00Z,4,9\n"])
+  expect read(contents).readings == [reading("2026-04-01T05:00:00Z", 4)]
+}
+
+test "a blank temperature is a gap, and extra digits are rounded" {
+  file = read("time,temperature_c\n2026-04-01T05:00:00Z,\n2026-04-01T06:00:00Z,12.0675\n")
+  expect file == LoggerFile { readings: [reading("2026-04-01T06:00:00Z", 12.07)], blank_rows: 1 }
+}
+
+test "a bad row is refused with its line" {
+  row = each(
+    "2026-04-01T06:00:00,3",
+    "1969-12-31T23:59:59Z,3",
+    "2100-01-01T00:00:00Z,3",
+    "2026-02-30T06:00:00Z,3",
+    "2026-04-01T06:00:00Z,-99",
+    "2026-04-01T06:00:00Z,70.01",
+    "2026-04-01T06:00:00Z,NaN",
+    "2026-04-01T06:00:00Z,1e300",
+    "2026-04-01T06:00:00Z,3,5",
+    "2026-04-01T06:00:00Z",
+    "\"2026",
+  )
+
+  expect read("time,temperature_c\n2026-04-01T05:00:00Z,4\n{row}\n") fails BadFile { line: 3, .. }
+}
+
+test "a file without the header is refused" {
+  text = each("", "time,temperature_f\n", "2026-04-01T05:00:00Z,4\n", "time,Time,temperature_c\n")
+  expect read(text) fails BadFile { line: 1, .. }
+}
+
+test "any readings are read back as they were written" (rows: List<(u32, Celsius)>) {
+  readings = rows.map(((ticks, temperature)) => Reading {
+    at: Moment.from_ms(Int(ticks) * 900),
+    temperature,
+  })
+
+  lines = readings.map(it => "{it.at},{it.temperature}\n")
+  expect read("time,temperature_c\n{lines.join("")}").readings == readings
+}
+
+test "no bytes cause a panic" (rest: List<u8>) {
+  _ = read(concat([each("", "time,temperature_c\n"), rest])) catch _ { return }
+}
