@@ -1,4 +1,6 @@
 // Helpers for the tests that run the real server on a simulated network, disk and clock.
+import multipart
+import time
 import server/scenarios { Reply, TestClient, anonymous, as_user }
 import ./main
 
@@ -15,4 +17,26 @@ pub fn log_in(name: Str) -> TestClient {
 
 pub fn add_block(estate: TestClient, name: Str, zone: Str = "UTC") {
   expect estate.put("/blocks/{name}", "\{\"zone\":\"{zone}\"}").status() == 200
+}
+
+// A logger's file, with a row for each hour from `first`. It leaves out the hours that are none.
+pub fn logger_file(first: Str, temperatures: [Int?]) -> Text {
+  start = time.parse(first) else panic("that's a timestamp")
+  var text = "time,temperature_c\n"
+  for hour, temperature in temperatures {
+    if temperature is some(degrees) { text.add("{start + 1h * hour},{degrees}\n") }
+  }
+
+  text
+}
+
+pub fn steady(hours: Int, degrees: Int?) -> List<Int?> { List.filled(hours, degrees) }
+
+// Sends a batch, in which each pair is a block and a file.
+pub fn upload(estate: TestClient, files: [(Text, Text)]) -> Reply {
+  var parts = List<multipart.Part>()
+  for (block, text) in files { parts.push(:file(block, "logger.csv", "text/csv", text)) }
+  form = multipart.encode(parts) catch _ { panic("that's a form") }
+  estate.with_header("content-type", form.content_type)
+    .call_with_bytes("POST", "/readings", form.body)
 }

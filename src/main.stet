@@ -10,10 +10,12 @@ import server/http
 import server/members
 import server/private_rows
 import server/saved_state
+import server/saved_state_disk
 import ./access
 import ./accounts
 import ./blocks
 import ./state { database }
+import ./uploads
 
 // A saved row can only be read for its own estate. That takes this claim and those in access.stet.
 // It trusts sign-in, and doesn't hide keys or counts.
@@ -22,6 +24,7 @@ claim never uses private_rows.read_as except [access.viewer_for, access.writer_f
 fn add_routes(edit router: http.Router<Text>) {
   accounts.add_routes(edit router)
   blocks.add_routes(edit router)
+  uploads.add_routes(edit router)
   router.health("/healthz", () => true)
 }
 
@@ -39,7 +42,7 @@ fn main() {
 
   // Check the settings first, since opening the data may upgrade it, and that can't be undone.
   http_config.validate(host)
-  with saved_state.Store = database.open() {
+  with saved_state.Store = saved_state_disk.open(database) {
     // Up to four cores serve requests. They share what's provided above, and each has its own
     // copy of anything that's created inside this call.
     cores.each(config.core_count(port), _ => {

@@ -1,11 +1,13 @@
 // The stored data, and the rules that it follows. Each change is synced to disk before its response
 // is sent.
+import time
 import server/private_rows { Private }
 import server/saved_state { Tx }
 import server/store
-import ./weather { Thresholds }
+import ./weather { Reading, Thresholds }
 
 const max_blocks = 500
+const max_days_of_readings = 5_000_000
 
 const name_bytes = ascii_set("abcdefghijklmnopqrstuvwxyz0123456789-_")
 
@@ -19,16 +21,31 @@ pub data Settings { zone: Text, thresholds: Thresholds }
 
 pub data Block { settings: Settings }
 
+// One a minute, in order of time.
+pub type DayOfReadings = List<Reading> where it.size <= 1_440
+
+// An estate, one of its blocks, and a date.
+pub type DayKey = (Text, Text, time.Date)
+
 // Every key begins with the estate's id, and every row is private to that estate.
-pub type State { pub blocks: store.Table<(Text, Text), Private<Block>> = store.Table() }
+pub type State {
+  pub blocks: store.Table<(Text, Text), Private<Block>> = store.Table(),
+
+  // These are by UTC date, so they needn't move when a block's zone is corrected.
+  pub readings: store.Table<DayKey, Private<DayOfReadings>, store.OnDisk> = store.Table(),
+}
+
 pub State is store.Tables
 
 pub const database = saved_state.Database<State>.new()
 
-// Deletes a removed estate's rows. The library calls it as that estate.
-pub fn State.remove_member(edit self, edit tx: Tx, _member_id: Str) {
-  State { blocks: _ } = self  // A new table won't compile until it's listed here.
-  _ = @blocks.remove_range(:under(tx.user_id))
+// Deletes some of a removed estate's rows, and returns whether there may be more. The library calls
+// it as that estate.
+pub fn State.remove_estate(edit self, edit tx: Tx, _estate: Str) -> Bool {
+  State { blocks: _, readings: _ } = self  // A new table won't compile until it's listed here.
+  removed = @blocks.remove_range(:under(tx.user_id)).size
+    + @readings.remove_range(:under(tx.user_id), limit: 500).size
+  removed > 0
 }
 
 pub State is saved_state.Stored {
@@ -37,17 +54,29 @@ pub State is saved_state.Stored {
   // This runs after every change, whichever route or job made it. If a rule is broken, nothing is
   // saved.
   fn rules(before: State, after: State, edit tx: Tx) {
-    State { blocks } = after  // A new table won't compile until it's listed here.
+    State { blocks, readings } = after  // A new table won't compile until it's listed here.
     estate = tx.user_id
 
-    only_own_rows =
-      blocks.all_changes(before.blocks, ((owner, _), _, row) => is_own(estate, owner, row))
+    only_own_rows = blocks.all_changes(
+      before.blocks,
+      ((owner, _), _, row) => is_own(estate, owner, row),
+    )
+      and readings.all_changes(
+        before.readings,
+        ((owner, _, _), _, row) => is_own(estate, owner, row),
+      )
     tx.guard_rule("an estate can change only its own rows", only_own_rows)
 
     tx.guard_rule(
       "an estate has at most 500 blocks",
       blocks.count_under(estate) <= max_blocks,
       message: "An estate can have at most 500 blocks.",
+    )
+
+    tx.guard_rule(
+      "an estate has at most 5,000,000 days of readings",
+      readings.count_under(estate) <= max_days_of_readings,
+      message: "An estate can have at most 5,000,000 days of readings, over all its blocks.",
     )
   }
 }

@@ -18,6 +18,19 @@ fn add_block(edit state: State, estate: Str, number: Int) {
   state.blocks.put((estate, "{number}"), Private(estate, Block { settings }))
 }
 
+fn day_key(estate: Str, number: Int) -> DayKey {
+  (estate, "0", time.date(Moment.epoch() + 24h * number))
+}
+
+fn add_day(edit state: State, estate: Str, number: Int) {
+  state.readings.put(day_key(estate, number), Private<DayOfReadings>(estate, []))
+}
+
+test "an estate can change only its own readings" {
+  expect is_allowed("ann", state => add_day(edit state, "ann", 0))
+  expect not is_allowed("bo", state => add_day(edit state, "ann", 0))
+}
+
 test "an estate can change only its own blocks" {
   expect is_allowed("ann", state => state.blocks.remove(("ann", "0")))
   expect not is_allowed("bo", state => state.blocks.remove(("ann", "0")))
@@ -34,7 +47,12 @@ test "an estate has at most 500 blocks" {
 
 test "a removed estate's rows are deleted, and nobody else's are" {
   var state = State {}, tx = saved_state.fake_tx("ann", Moment.epoch())
-  for estate in ["ann", "bo"] { add_block(edit state, estate, 0) }
-  state.remove_member(edit tx, "ann")
+  for estate in ["ann", "bo"] {
+    add_block(edit state, estate, 0)
+    for number in 0..1_200 { add_day(edit state, estate, number) }
+  }
+
+  while state.remove_estate(edit tx, "ann") {}
   expect state.blocks.size() == 1 and state.blocks.has(("bo", "0"))
+  expect state.readings.size() == 1_200 and state.readings.count_under("bo") == 1_200
 }

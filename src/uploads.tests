@@ -1,0 +1,58 @@
+import server/scenarios { TestClient }
+import ./clients { add_block, logger_file, sign_up, steady, upload, with_server }
+
+fn estate_with_blocks() -> TestClient {
+  ann = sign_up("ann")
+  for block in ["north", "south"] { add_block(ann, block) }
+  ann
+}
+
+// A file with `count` readings, `step` apart.
+fn spaced(first: Moment, step: Duration, count: Int) -> Text {
+  "time,temperature_c\n" + List.filled_by(count, i => "{first + step * i},5\n").join("")
+}
+
+test "a batch may have several files for several blocks" with scenarios {
+  with_server(() => {
+    day = logger_file("2026-04-01T00:00:00Z", steady(24, 12))
+    blank = "time,temperature_c\n2026-04-02T00:00:00Z,\n"
+    reply = upload(estate_with_blocks(), [("north", day), ("north", blank), ("south", day)])
+    expect reply.body == `{"files":3,"readings":48,"blank_rows":1}`
+  })
+}
+
+test "a refusal says which file is at fault" with scenarios {
+  with_server(() => {
+    ann = estate_with_blocks()
+    good = logger_file("2026-04-01T00:00:00Z", [1, 2])
+    bad = upload(ann, [("north", good), ("south", logger_file("2026-04-01T00:00:00Z", [1, -99]))])
+    expect bad.status() == 400 and bad.int_at("file") == 2 and bad.int_at("line") == 3
+    expect bad.text_at("file_name") == "logger.csv"
+
+    unknown = upload(ann, [("north", good), ("east", good)])
+    expect unknown.text_at("error") == "unknown_block" and unknown.int_at("file") == 2
+    expect upload(sign_up("bo"), [("north", good)]).text_at("error") == "unknown_block"
+    expect ann.post("/readings", `{}`).status() == 415
+  })
+}
+
+test "a block has at most 1,440 readings a day, and a refused batch saves nothing" with scenarios {
+  with_server(() => {
+    ann = estate_with_blocks()
+    full = spaced(Moment.epoch(), 1m, 1_440)
+    extra = spaced(Moment.epoch() + 30s, 1m, 1)
+    for _ in 0..2 { expect upload(ann, [("north", full)]).status() == 200 }
+    expect upload(ann, [("south", extra), ("north", extra)]).text_at("error") == "too_many_readings"
+    expect upload(ann, [("south", full)]).status() == 200
+  })
+}
+
+test "a batch covers at most 10,000 days" with scenarios {
+  with_server(() => {
+    files: List<(Text, Text)> = [
+      ("north", spaced(Moment.epoch(), 24h, 5_000)),
+      ("south", spaced(Moment.epoch(), 24h, 5_001)),
+    ]
+    expect upload(estate_with_blocks(), files).status() == 413
+  })
+}
