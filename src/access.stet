@@ -1,9 +1,11 @@
 // Who may see what. An account is an estate, and it may do anything with its own rows. Other
 // modules look inside a row only through a Viewer.
 
+import error
 import server/http
 import server/private_rows { Private, Reader }
 import server/saved_state { Tx }
+import ./state { Backfill, Block, State }
 
 // Which estate is asking. The field is private, so that handlers can't read a row themselves.
 pub check Viewer { reader: Reader }
@@ -28,4 +30,13 @@ pub fn Viewer.open<T: Copy + Owned>(self, stored: Private<T>) -> T {
   claim stored.owner == @reader.owner
 
   stored.read(@reader) else panic("a row under an estate's key belongs to that estate")
+}
+
+// Another estate's block or backfill gets 404, as if it didn't exist.
+pub fn block(state: State, viewer: Viewer, name: Str) -> Block {
+  viewer.open(error.found(state.blocks.get((viewer.estate(), name))))
+}
+
+pub fn backfill(state: State, viewer: Viewer, id: Str) -> Backfill {
+  viewer.open(error.found(state.backfills.get((viewer.estate(), id))))
 }

@@ -60,7 +60,14 @@ fn save(caller: SignedIn<Text>, request: Request, block: Str, wanted: WantedSett
   name = error.check_field("block", BlockName.of(block), "must be 1 to 64 of a-z, 0-9, - and _")
   settings = wanted.checked()
   database.write(request, caller, (state, tx) => {
-    state.blocks.put((tx.user_id, name), Private(tx.user_id, Block { settings }))
+    key = (tx.user_id, name)
+    revision = if state.blocks.get(key) is some(row) {
+      access.writer_for(tx).open(row).revision + 1
+    } else {
+      0
+    }
+
+    state.blocks.put(key, Private(tx.user_id, Block { settings, revision }))
     http.json_of(200, BlockReply(name, settings))
   })
 }

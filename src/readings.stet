@@ -4,7 +4,7 @@ import time
 import server/private_rows { Private }
 import ./access { Viewer }
 import ./state { DayOfReadings, State }
-import ./weather { Reading }
+import ./weather { Date, Reading }
 
 // Readings that have just arrived, by block and UTC date, in the order that they were sent.
 pub type Batch = Map<(Text, time.Date), List<Reading>>
@@ -27,6 +27,24 @@ pub fn save(edit state: State, viewer: Viewer, batch: Batch) {
 
     state.readings.put((estate, block, date), Private(estate, day))
   }
+
+  for name in Set.of(batch.map((key, _) => key.0)) {
+    var block = access.block(state, viewer, name)
+    block.revision += 1
+    state.blocks.put((estate, name), Private(estate, block))
+  }
+}
+
+// Returns every reading that could be on `date` in some zone, since no zone is a day away from UTC.
+pub fn around(state: State, viewer: Viewer, block: Str, date: Date) -> List<Reading> {
+  [-1, 0, 1].flat_map(offset => {
+    on_date(
+      state,
+      viewer,
+      block,
+      date.plus_days(offset) else panic("a Date has days on both sides"),
+    )
+  })
 }
 
 fn on_date(state: State, viewer: Viewer, block: Str, date: time.Date) -> List<Reading> {

@@ -4,7 +4,8 @@ import time
 import server/private_rows { Private }
 import server/saved_state { Tx }
 import server/store
-import ./weather { Reading, Thresholds }
+import ./totals { Totals }
+import ./weather { DateRange, Reading, Thresholds }
 
 const max_blocks = 500
 const max_days_of_readings = 5_000_000
@@ -19,10 +20,22 @@ pub type BlockName = Text
 // What a block's days are worked out with. `zone` is a name that tzdata has.
 pub data Settings { zone: Text, thresholds: Thresholds }
 
-pub data Block { settings: Settings }
+// Any change to a block's settings or readings has to raise its revision. That's how a backfill
+// knows that what it has just worked out is out of date.
+pub data Block { settings: Settings, revision: Int }
 
 // One a minute, in order of time.
 pub type DayOfReadings = List<Reading> where it.size <= 1_440
+
+// This says nothing of when it was made, so the same readings always store the same row.
+pub data DayResult { zone: Text, totals: Totals }
+
+pub data Backfill { blocks: List<Text>, dates: DateRange, days_done: Size = 0 }
+
+// Each block's days count separately.
+pub fn Backfill.day_count(self) -> Int { @blocks.size * @dates.size() }
+
+pub fn Backfill.is_done(self) -> Bool { @days_done == @day_count() }
 
 // An estate, one of its blocks, and a date.
 pub type DayKey = (Text, Text, time.Date)
@@ -33,6 +46,10 @@ pub type State {
 
   // These are by UTC date, so they needn't move when a block's zone is corrected.
   pub readings: store.Table<DayKey, Private<DayOfReadings>, store.OnDisk> = store.Table(),
+
+  // These are by local date.
+  pub results: store.Table<DayKey, Private<DayResult>, store.OnDisk> = store.Table(),
+  pub backfills: store.Table<(Text, Text), Private<Backfill>, store.OnDisk> = store.Table(),
 }
 
 pub State is store.Tables
@@ -42,9 +59,12 @@ pub const database = saved_state.Database<State>.new()
 // Deletes some of a removed estate's rows, and returns whether there may be more. The library calls
 // it as that estate.
 pub fn State.remove_estate(edit self, edit tx: Tx, _estate: Str) -> Bool {
-  State { blocks: _, readings: _ } = self  // A new table won't compile until it's listed here.
+  // A new table won't compile until it's listed here.
+  State { blocks: _, readings: _, results: _, backfills: _ } = self
   removed = @blocks.remove_range(:under(tx.user_id)).size
     + @readings.remove_range(:under(tx.user_id), limit: 500).size
+    + @results.remove_range(:under(tx.user_id), limit: 500).size
+    + @backfills.remove_range(:under(tx.user_id), limit: 500).size
   removed > 0
 }
 
@@ -54,17 +74,14 @@ pub State is saved_state.Stored {
   // This runs after every change, whichever route or job made it. If a rule is broken, nothing is
   // saved.
   fn rules(before: State, after: State, edit tx: Tx) {
-    State { blocks, readings } = after  // A new table won't compile until it's listed here.
+    // A new table won't compile until it's listed here.
+    State { blocks, readings, results, backfills } = after
     estate = tx.user_id
 
-    only_own_rows = blocks.all_changes(
-      before.blocks,
-      ((owner, _), _, row) => is_own(estate, owner, row),
-    )
-      and readings.all_changes(
-        before.readings,
-        ((owner, _, _), _, row) => is_own(estate, owner, row),
-      )
+    only_own_rows = blocks.all_changes(before.blocks, (key, _, row) => is_own(estate, key.0, row))
+      and readings.all_changes(before.readings, (key, _, row) => is_own(estate, key.0, row))
+      and results.all_changes(before.results, (key, _, row) => is_own(estate, key.0, row))
+      and backfills.all_changes(before.backfills, (key, _, row) => is_own(estate, key.0, row))
     tx.guard_rule("an estate can change only its own rows", only_own_rows)
 
     tx.guard_rule(

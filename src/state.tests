@@ -15,20 +15,30 @@ fn is_allowed(estate: Str, make_edit: fn(edit State)) -> Bool {
 }
 
 fn add_block(edit state: State, estate: Str, number: Int) {
-  state.blocks.put((estate, "{number}"), Private(estate, Block { settings }))
+  state.blocks.put((estate, "{number}"), Private(estate, Block { settings, revision: 0 }))
 }
 
-fn day_key(estate: Str, number: Int) -> DayKey {
-  (estate, "0", time.date(Moment.epoch() + 24h * number))
+type DiskTable = readings | results | backfills
+
+fn add_row(edit state: State, kind: DiskTable, estate: Str, number: Int) {
+  date = time.date(Moment.epoch() + 24h * number)
+  match kind {
+    :readings => state.readings.put((estate, "0", date), Private<DayOfReadings>(estate, []))
+    :results => {
+      result = DayResult { zone: "UTC", totals: totals.add_up([], settings.thresholds) }
+      state.results.put((estate, "0", date), Private(estate, result))
+    }
+    :backfills => {
+      backfill = Backfill { blocks: ["0"], dates: DateRange { from: date, to: date } }
+      state.backfills.put((estate, "{number}"), Private(estate, backfill))
+    }
+  }
 }
 
-fn add_day(edit state: State, estate: Str, number: Int) {
-  state.readings.put(day_key(estate, number), Private<DayOfReadings>(estate, []))
-}
-
-test "an estate can change only its own readings" {
-  expect is_allowed("ann", state => add_day(edit state, "ann", 0))
-  expect not is_allowed("bo", state => add_day(edit state, "ann", 0))
+test "an estate can change only its own readings, results and backfills" {
+  kind = each(DiskTable.all)
+  expect is_allowed("ann", state => add_row(edit state, kind, "ann", 0))
+  expect not is_allowed("bo", state => add_row(edit state, kind, "ann", 0))
 }
 
 test "an estate can change only its own blocks" {
@@ -36,7 +46,7 @@ test "an estate can change only its own blocks" {
   expect not is_allowed("bo", state => state.blocks.remove(("ann", "0")))
   expect not is_allowed("bo", state => add_block(edit state, "ann", 1))
 
-  anns = Private("ann", Block { settings })
+  anns = Private("ann", Block { settings, revision: 0 })
   expect not is_allowed("bo", state => state.blocks.insert(("bo", "1"), anns))
 }
 
@@ -49,10 +59,14 @@ test "a removed estate's rows are deleted, and nobody else's are" {
   var state = State {}, tx = saved_state.fake_tx("ann", Moment.epoch())
   for estate in ["ann", "bo"] {
     add_block(edit state, estate, 0)
-    for number in 0..1_200 { add_day(edit state, estate, number) }
+    for kind in DiskTable.all {
+      for number in 0..1_200 { add_row(edit state, kind, estate, number) }
+    }
   }
 
   while state.remove_estate(edit tx, "ann") {}
   expect state.blocks.size() == 1 and state.blocks.has(("bo", "0"))
   expect state.readings.size() == 1_200 and state.readings.count_under("bo") == 1_200
+  expect state.results.size() == 1_200 and state.results.count_under("bo") == 1_200
+  expect state.backfills.size() == 1_200 and state.backfills.count_under("bo") == 1_200
 }

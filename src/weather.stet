@@ -13,3 +13,15 @@ pub data Reading { at: Moment, temperature: Celsius }
 
 // A logger whose clock is outside these years has lost track of the time.
 pub type Date = time.Date where 1970 <= it.year <= 2099
+
+// The dates from one to another, including both.
+pub data DateRange { from: Date, to: Date } where from <= to
+
+pub fn DateRange.size(self) -> Int { time.days_between(@from, @to) + 1 }
+
+// Counts from 0.
+pub fn DateRange.nth(self, index: Int) -> Date {
+  require 0 <= index < @size()
+
+  @from.plus_days(index) else panic("it's between two dates")
+}

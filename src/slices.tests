@@ -1,0 +1,76 @@
+import server/saved_state
+import ./state { Block, DayKey, Settings }
+import ./weather { Celsius, DateRange, Reading, Thresholds }
+
+fn ann() -> Viewer {
+  access.writer_for(saved_state.fake_tx("ann", Moment.epoch()))
+}
+
+fn nth_date(number: Int) -> Date { time.date(Moment.epoch() + 24h * (20_000 + number)) }
+
+fn with_blocks(names: [Text], zone: Str) -> State {
+  var state = State {}
+  settings = Settings { zone, thresholds: Thresholds { base: 10, cap: 30, frost: 0 } }
+  for name in names {
+    state.blocks.put(("ann", name), Private("ann", Block { settings, revision: 0 }))
+  }
+
+  state
+}
+
+fn add_backfill(edit state: State, id: Str, blocks: [Text], first: Int, last: Int) {
+  dates = DateRange { from: nth_date(first), to: nth_date(last) }
+  state.backfills.put(("ann", id), Private("ann", Backfill { blocks, dates }))
+}
+
+// Gives the north block a reading for every hour of three UTC days.
+fn add_readings(edit state: State, temperature: Celsius) {
+  var batch = readings.Batch()
+  start = nth_date(0).start_of_day()
+  readings.add_to_batch(edit batch, "north", List.filled_by(72, hour => Reading {
+    at: start + 1h * hour,
+    temperature,
+  }))
+
+  readings.save(edit state, ann(), batch)
+}
+
+fn step(edit state: State, id: Str) -> Backfill {
+  save(edit state, ann(), id, next(state, ann(), id))
+}
+
+fn stored(state: State, number: Int) -> DayResult {
+  ann().open(state.results.get(("ann", "north", nth_date(number))) else panic("it wasn't stored"))
+}
+
+test "slices cover just the days that were asked for, in every block" {
+  day_count = each(1, 33, 34, 100, 101)
+  names: List<Text> = ["east", "north", "south"]
+  var state = with_blocks(names + ["west"], "UTC"), steps = 1
+  add_backfill(edit state, "b", names, 0, day_count - 1)
+  while not step(edit state, "b").is_done() { steps += 1 }
+
+  expect steps == (3 * day_count).ceil_div(100)
+  expect state.results.all().keys()
+    == names.flat_map(name => List<DayKey>.filled_by(day_count, i => ("ann", name, nth_date(i))))
+}
+
+test "a day's readings are found in the zones furthest from UTC" {
+  var state = with_blocks(["north"], each("Pacific/Kiritimati", "Etc/GMT+12"))
+  add_readings(edit state, 15)
+  add_backfill(edit state, "b", ["north"], 1, 1)
+  _ = step(edit state, "b")
+  expect stored(state, 1).totals.status() == :measured
+}
+
+test "a slice that was overtaken by new readings doesn't overwrite newer results" {
+  var state = with_blocks(["north"], "UTC")
+  add_readings(edit state, 15)
+  for id in ["slow", "quick"] { add_backfill(edit state, id, ["north"], 1, 1) }
+  overtaken = next(state, ann(), "slow")
+
+  add_readings(edit state, -2)
+  _ = step(edit state, "quick")
+  expect save(edit state, ann(), "slow", overtaken).is_done()
+  expect stored(state, 1).totals.frost_hours == 24
+}
