@@ -4,7 +4,7 @@
 import error
 import server/http
 import server/private_rows { Private, Reader }
-import server/saved_state { Tx }
+import server/saved_state { Operator, Tx }
 import ./state { Backfill, Block, State }
 
 // Which estate is asking. The field is private, so that handlers can't read a row themselves.
@@ -21,6 +21,13 @@ pub fn writer_for(tx: Tx) -> Viewer {
   claim result.reader.owner == tx.user_id
 
   Viewer { reader: private_rows.read_as(tx.user_id) }
+}
+
+// The estate whose backfill a worker is doing. Only background work has an Operator.
+pub fn worker_for(_operator: Operator, estate: Str) -> Viewer {
+  claim result.reader.owner == estate
+
+  Viewer { reader: private_rows.read_as(estate) }
 }
 
 pub fn Viewer.estate(self) -> Str { @reader.owner }

@@ -1,7 +1,8 @@
 // Helpers for the tests that run the real server on a simulated network, disk and clock.
+import json
 import multipart
 import time
-import server/scenarios { Reply, TestClient, anonymous, as_user }
+import server/scenarios { Reply, TestClient, anonymous, as_user, becomes_true }
 import ./main
 
 pub fn with_server(scenario: fn()) { scenarios.run(main.main, scenario) }
@@ -39,4 +40,19 @@ pub fn upload(estate: TestClient, files: [(Text, Text)]) -> Reply {
   form = multipart.encode(parts) catch _ { panic("that's a form") }
   estate.with_header("content-type", form.content_type)
     .call_with_bytes("POST", "/readings", form.body)
+}
+
+pub fn ask_for_backfill(estate: TestClient, blocks: List<Text>, from: Str, to: Str) -> Reply {
+  estate.post(
+    "/backfills",
+    json.object().put("blocks", blocks).put("from", from).put("to", to).finish(),
+  )
+}
+
+pub fn wait_until_done(estate: TestClient, id: Str) {
+  expect becomes_true(15m, () => estate.get("/backfills/{id}").text_at("status") == "done")
+}
+
+pub fn backfill(estate: TestClient, blocks: List<Text>, from: Str, to: Str) {
+  wait_until_done(estate, ask_for_backfill(estate, blocks, from, to).text_at("id"))
 }

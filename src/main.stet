@@ -13,18 +13,26 @@ import server/saved_state
 import server/saved_state_disk
 import ./access
 import ./accounts
+import ./backfills
 import ./blocks
 import ./state { database }
 import ./uploads
+import ./workers { Workers }
 
 // A saved row can only be read for its own estate. That takes this claim and those in access.stet.
 // It trusts sign-in, and doesn't hide keys or counts.
-claim never uses private_rows.read_as except [access.viewer_for, access.writer_for]
+claim never uses private_rows.read_as except [
+  access.viewer_for,
+  access.writer_for,
+  access.worker_for,
+]
 
 fn add_routes(edit router: http.Router<Text>) {
   accounts.add_routes(edit router)
   blocks.add_routes(edit router)
   uploads.add_routes(edit router)
+  backfills.add_routes(edit router)
+  workers.start(edit router)
   router.health("/healthz", () => true)
 }
 
@@ -42,7 +50,7 @@ fn main() {
 
   // Check the settings first, since opening the data may upgrade it, and that can't be undone.
   http_config.validate(host)
-  with saved_state.Store = saved_state_disk.open(database) {
+  with saved_state.Store = saved_state_disk.open(database), Workers = workers.new_queue() {
     // Up to four cores serve requests. They share what's provided above, and each has its own
     // copy of anything that's created inside this call.
     cores.each(config.core_count(port), _ => {

@@ -3,13 +3,14 @@ import server/access_test { Customer }
 import server/request_search
 import server/scenarios { anonymous, day, wait }
 import server/two_worlds
-import ./clients { add_block, log_in, logger_file, sign_up, steady, upload, with_server }
+import ./clients { add_block, backfill, log_in, logger_file, sign_up, steady, upload, with_server }
 
 fn set_up_estate(name: Str) -> Customer {
   (owner, spare) = (sign_up(name), log_in(name))
   add_block(owner, "{name}-slope")
   file = logger_file("2026-04-01T00:00:00Z", steady(24, 12))
   expect upload(owner, [("{name}-slope", file)]).status() == 200
+  backfill(owner, ["{name}-slope"], "2026-04-01", "2026-04-02")
   Customer { people: [owner], leavers: [(spare, spare.new_request("POST", "/logout", ""))] }
 }
 

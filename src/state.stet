@@ -1,6 +1,8 @@
 // The stored data, and the rules that it follows. Each change is synced to disk before its response
 // is sent.
+import json { Json }
 import time
+import server/jobs
 import server/private_rows { Private }
 import server/saved_state { Tx }
 import server/store
@@ -9,6 +11,7 @@ import ./weather { DateRange, Reading, Thresholds }
 
 const max_blocks = 500
 const max_days_of_readings = 5_000_000
+const max_backfills = 1_000_000
 
 const name_bytes = ascii_set("abcdefghijklmnopqrstuvwxyz0123456789-_")
 
@@ -37,6 +40,17 @@ pub fn Backfill.day_count(self) -> Int { @blocks.size * @dates.size() }
 
 pub fn Backfill.is_done(self) -> Bool { @days_done == @day_count() }
 
+pub data NextSlice { estate: Text, backfill: Text }
+pub NextSlice is Json { is_saved = true }
+
+// Each unfinished backfill has exactly one job here, whose owner is its estate.
+pub data SliceJobs {}
+
+pub SliceJobs is jobs.Queue {
+  name = "slices"
+  Value = NextSlice
+}
+
 // An estate, one of its blocks, and a date.
 pub type DayKey = (Text, Text, time.Date)
 
@@ -61,6 +75,7 @@ pub const database = saved_state.Database<State>.new()
 pub fn State.remove_estate(edit self, edit tx: Tx, _estate: Str) -> Bool {
   // A new table won't compile until it's listed here.
   State { blocks: _, readings: _, results: _, backfills: _ } = self
+  SliceJobs {}.remove_for(edit tx, tx.user_id)
   removed = @blocks.remove_range(:under(tx.user_id)).size
     + @readings.remove_range(:under(tx.user_id), limit: 500).size
     + @results.remove_range(:under(tx.user_id), limit: 500).size
@@ -70,6 +85,7 @@ pub fn State.remove_estate(edit self, edit tx: Tx, _estate: Str) -> Bool {
 
 pub State is saved_state.Stored {
   keeps_members = true
+  keeps_jobs = true
 
   // This runs after every change, whichever route or job made it. If a rule is broken, nothing is
   // saved.
@@ -94,6 +110,12 @@ pub State is saved_state.Stored {
       "an estate has at most 5,000,000 days of readings",
       readings.count_under(estate) <= max_days_of_readings,
       message: "An estate can have at most 5,000,000 days of readings, over all its blocks.",
+    )
+
+    tx.guard_rule(
+      "an estate has at most 1,000,000 backfills",
+      backfills.count_under(estate) <= max_backfills,
+      message: "An estate can ask for at most 1,000,000 backfills.",
     )
   }
 }

@@ -1,0 +1,27 @@
+// Checks the blocks and dates that a request asks about.
+import error
+import ./access { Viewer }
+import ./state { State }
+import ./weather { Date, DateRange }
+
+pub fn date_range(from: Date, to: Date) -> DateRange {
+  if to < from {
+    fail error.with_field(error.bad_request("can't be before from"), "to")
+  }
+
+  DateRange { from, to }
+}
+
+// Returns the names in order, each once, or fails unless they're all the viewer's blocks.
+pub fn blocks(state: State, viewer: Viewer, names: [Text]) -> List<Text> {
+  for index, name in names {
+    if not state.blocks.has((viewer.estate(), name)) {
+      fail error.bad_request(
+        "block {index + 1} of the list isn't one of yours",
+        code: "unknown_block",
+      )
+    }
+  }
+
+  Set.of(names).keys().sorted()
+}
