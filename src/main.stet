@@ -15,6 +15,7 @@ import ./access
 import ./accounts
 import ./backfills
 import ./blocks
+import ./results
 import ./state { database }
 import ./uploads
 import ./workers { Workers }
@@ -32,6 +33,7 @@ fn add_routes(edit router: http.Router<Text>) {
   blocks.add_routes(edit router)
   uploads.add_routes(edit router)
   backfills.add_routes(edit router)
+  results.add_routes(edit router)
   workers.start(edit router)
   router.health("/healthz", () => true)
 }

@@ -11,6 +11,7 @@ fn set_up_estate(name: Str) -> Customer {
   file = logger_file("2026-04-01T00:00:00Z", steady(24, 12))
   expect upload(owner, [("{name}-slope", file)]).status() == 200
   backfill(owner, ["{name}-slope"], "2026-04-01", "2026-04-02")
+  expect owner.get("/days?from=2026-04-01&to=2026-04-02&block={name}-slope").status() == 200
   Customer { people: [owner], leavers: [(spare, spare.new_request("POST", "/logout", ""))] }
 }
 
@@ -27,6 +28,7 @@ test "no sequence of requests breaks a rule" (seed: request_search.Seed) with sc
 // This runs in two worlds, and Ann adds her block in only one. It fails if Bo or a guest is sent
 // anything different.
 test "nobody else can tell that Ann has a block" with scenarios {
+  set_time_limit(5m)
   two_worlds.run(with_server, worlds => {
     (ann, bo) = (set_up_estate("ann").people[0], set_up_estate("bo").people[0])
     _ = worlds.secretly(

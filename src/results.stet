@@ -1,0 +1,93 @@
+// The routes that show stored results. A day that hasn't been backfilled has no row.
+import error
+import json { Json }
+import time
+import server/http { Request, SignedIn }
+import server/verbs { Verbs }
+import ./access { Viewer }
+import ./inputs
+import ./state { DayResult, State, database }
+import ./totals { DegreeDays, Status }
+import ./weather { Celsius, Date, DateRange }
+
+// A JSON reply is built in memory.
+const max_json_days = 20_000
+
+pub fn add_routes(edit router: http.Router<Text>) { router.read("GET /days", list) }
+
+data Row {
+  block: Text,
+  date: time.Date,
+  status: Status,
+  degree_days: DegreeDays?,
+  frost_hours: Int?,
+  hours: Int,
+  estimated_hours: Int,
+  missing_hours: Int,
+  zone: Text,
+  base_c: Celsius,
+  cap_c: Celsius,
+  frost_c: Celsius,
+}
+
+Row is Json { writes_null = true }
+
+fn Row.new(block: Str, date: time.Date, day: DayResult) -> Row {
+  // What an estate is shown keeps the limits on what's stored.
+  claim if result.degree_days is some(warmth) {
+    0 <= warmth.units <= result.cap_c.units - result.base_c.units
+  }
+
+  claim if result.frost_hours is some(frost) { frost <= result.hours }
+  claim (result.status is :incomplete) == (result.degree_days is none)
+
+  Row {
+    block,
+    date,
+    status: day.totals.status(),
+    degree_days: day.totals.degree_days,
+    frost_hours: day.totals.known_frost_hours(),
+    hours: day.totals.hours,
+    estimated_hours: day.totals.estimated_hours,
+    missing_hours: day.totals.missing_hours,
+    zone: day.zone,
+    base_c: day.totals.thresholds.base,
+    cap_c: day.totals.thresholds.cap,
+    frost_c: day.totals.thresholds.frost,
+  }
+}
+
+data Wanted is http.Query { from: Date, to: Date, block: List<Text> = [] }
+
+// The blocks that were named, or else all of the estate's.
+fn Wanted.blocks(self, state: State, viewer: Viewer) -> List<Text> {
+  if not @block.is_empty() { return inputs.blocks(state, viewer, @block) }
+  state.blocks.all().under(viewer.estate()).keys().map(((_, name)) => name)
+}
+
+data DaysReply is Json { days: List<Row> }
+
+fn list(caller: SignedIn<Text>, request: Request, wanted: Wanted) -> DaysReply {
+  dates = inputs.date_range(wanted.from, wanted.to)
+  database.read(request, state => {
+    viewer = access.viewer_for(caller)
+    estate = viewer.estate()
+    var days = List<Row>()
+    for block in wanted.blocks(state, viewer) {
+      for stored in state.results.all()
+          .from((estate, block, dates.from))
+          .through((estate, block, dates.to)) {
+        if days.size == max_json_days {
+          fail error.bad_request(
+            "That's over 20,000 days. Ask for fewer, or for the sheet.",
+            code: "too_many_days",
+          )
+        }
+
+        days.push(Row(block, stored.key().2, viewer.open(stored.value())))
+      }
+    }
+
+    DaysReply { days }
+  })
+}

@@ -1,0 +1,147 @@
+import tasks
+import server/scenarios { TestClient, kill, start }
+import server/scenarios_disk { disk_store_rows }
+import ./clients {
+  add_block, ask_for_backfill, backfill, logger_file, sign_up, steady, upload, wait_until_done,
+  with_server,
+}
+
+const four_days = "from=2026-04-01&to=2026-04-04"
+
+// The 1st is whole, the 2nd has a gap at dawn, and a gap spans the midnight that ends the 3rd.
+fn estate_with_readings() -> TestClient {
+  ann = sign_up("ann")
+  add_block(ann, "north", "Europe/Paris")
+  temperatures = steady(24, 16)
+    + steady(4, -2)
+    + steady(3, none)
+    + steady(17, 14)
+    + steady(22, 12)
+    + steady(4, none)
+    + steady(3, -1)
+    + steady(19, 12)
+  expect upload(ann, [("north", logger_file("2026-04-01T00:00:00+02:00", temperatures))]).status()
+    == 200
+  ann
+}
+
+// Each day's status, degree days and frost hours.
+fn summary(estate: TestClient, query: Str = four_days) -> List<Text> {
+  reply = estate.get("/days?{query}")
+  List.filled_by(reply.int_at("days.size"), i => {
+    ["status", "degree_days", "frost_hours"]
+      .map(field => reply.json_at("days.{i}.{field}"))
+      .join(" ")
+      .replace("\"", "")
+  })
+}
+
+const expected: List<Text> = [
+  "measured 6.00 0", "estimated 2.83 4", "incomplete null 0", "incomplete null 3",
+]
+
+test "a backfill stores each day, marked where it's estimated or incomplete" with scenarios {
+  with_server(() => {
+    ann = estate_with_readings()
+    expect summary(ann) == []
+    backfill(ann, ["north"], "2026-03-31", "2026-04-05")
+    expect summary(ann) == expected
+    expect summary(ann, "from=2026-04-05&to=2026-12-31") == ["incomplete null null"]
+    expect ann.get("/days?{four_days}").json_at("days.1")
+      == `{"block":"north","date":"2026-04-02","status":"estimated","degree_days":2.83,"frost_hours":4,`
+        + `"hours":24,"estimated_hours":3,"missing_hours":0,`
+        + `"zone":"Europe/Paris","base_c":10.00,"cap_c":30.00,"frost_c":0.00}`
+  })
+}
+
+test "backfilling again stores identical rows, whatever the range, the order or the time"
+    with scenarios {
+  with_server(() => {
+    ann = estate_with_readings()
+    backfill(ann, ["north"], "2026-04-01", "2026-04-04")
+    first = disk_store_rows("results")
+    expect first.size == 4
+
+    kill()
+    start([])
+    expect upload(ann, [("north", logger_file("2026-04-01T00:00:00+02:00", steady(9, 16)))])
+        .status()
+      == 200
+    for day in reverse 1..5 { backfill(ann, ["north"], "2026-04-0{day}", "2026-04-0{day}") }
+    expect disk_store_rows("results") == first
+  })
+}
+
+test "late readings and new settings count from the next backfill" with scenarios {
+  with_server(() => {
+    ann = estate_with_readings()
+    backfill(ann, ["north"], "2026-04-01", "2026-04-04")
+    expect upload(ann, [("north", logger_file("2026-04-03T22:00:00+02:00", steady(4, -3)))])
+        .status()
+      == 200
+    expect ann.put("/blocks/north", `{"zone":"Europe/Paris","frost_c":-2.5}`).status() == 200
+    expect summary(ann) == expected
+
+    backfill(ann, ["north"], "2026-04-03", "2026-04-04")
+    expect summary(ann) == expected[..2] + ["measured 1.83 2", "measured 1.58 2"]
+  })
+}
+
+test "results are by block, and for every block unless some are named" with scenarios {
+  with_server(() => {
+    ann = estate_with_readings()
+    add_block(ann, "north-east")
+    backfill(ann, ["north", "north-east"], "2026-04-01", "2026-04-04")
+    expect summary(ann).size == 8
+    expect summary(ann, "{four_days}&block=north") == expected
+    expect ann.get("/days?{four_days}&block=west").text_at("error") == "unknown_block"
+    expect ann.get("/days?from=2026-04-02&to=2026-04-01").text_at("field") == "to"
+
+    bo = sign_up("bo")
+    add_block(bo, "north")
+    expect summary(bo) == []
+  })
+}
+
+test "when backfills race with a change, the one that follows the change wins" with scenarios {
+  with_server(() => {
+    ann = estate_with_readings()
+    changes_settings = each(false, true)
+    ids = simulate(only: [], () => tasks.map_index(3, i => {
+      if i == 0 {
+        reply = if changes_settings {
+          ann.put("/blocks/north", `{"zone":"Europe/Paris","base_c":2}`)
+        } else {
+          upload(ann, [("north", logger_file("2026-04-01T00:00:00+02:00", steady(24, 24)))])
+        }
+
+        expect reply.status() == 200
+      }
+
+      ask_for_backfill(ann, ["north"], "2026-04-01", "2026-04-01").text_at("id")
+    }))
+
+    for id in ids { wait_until_done(ann, id) }
+    expect summary(ann) == ["measured 14.00 0"]
+  })
+}
+
+test "whatever fails, a backfill that was accepted finishes with the right results" with scenarios {
+  set_time_limit(5m)
+  with_server(() => {
+    ann = estate_with_readings()
+    keyed = ann.with_header("idempotency-key", "k")
+    first = simulate(() => {
+      // It takes two slices.
+      reply = ask_for_backfill(keyed, ["north"], "2025-12-24", "2026-04-04")
+      scenarios.wait(100ms)
+      reply
+    })
+
+    id = ask_for_backfill(keyed, ["north"], "2025-12-24", "2026-04-04").text_at("id")
+    if first.end is :status(202) { expect first.text_at("id") == id }
+    wait_until_done(ann, id)
+    expect summary(ann) == expected
+    expect summary(ann, "from=2025-01-01&to=2026-12-31").size == 102
+  })
+}
