@@ -4,7 +4,7 @@ import time
 import server/private_rows { Private }
 import ./access { Viewer }
 import ./state { DayOfReadings, State }
-import ./weather { Date, Reading }
+import ./weather { Date, DateRange, Reading }
 
 // Readings that have just arrived, by block and UTC date, in the order that they were sent.
 pub type Batch = Map<(Text, time.Date), List<Reading>>
@@ -35,16 +35,32 @@ pub fn save(edit state: State, viewer: Viewer, batch: Batch) {
   }
 }
 
-// Returns every reading that could be on `date` in some zone, since no zone is a day away from UTC.
-pub fn around(state: State, viewer: Viewer, block: Str, date: Date) -> List<Reading> {
-  [-1, 0, 1].flat_map(offset => {
-    on_date(
-      state,
-      viewer,
-      block,
-      date.plus_days(offset) else panic("a Date has days on both sides"),
-    )
-  })
+// One block's readings for some dates, by UTC date.
+pub type Nearby { by_date: Map<time.Date, List<Reading>> }
+
+// No zone is a whole day away from UTC, so a local day is within the UTC dates on each side of it.
+pub fn near(state: State, viewer: Viewer, block: Str, dates: DateRange) -> Nearby {
+  estate = viewer.estate()
+  rows = state.readings.all()
+    .from((estate, block, shifted(dates.from, -1)))
+    .through((estate, block, shifted(dates.to, 1)))
+  var by_date = Map<time.Date, List<Reading>>()
+  for row in rows { by_date[row.key().2] = viewer.open(row.value()) }
+  Nearby { by_date }
+}
+
+// Returns every reading that could be on `date` in some zone.
+pub fn Nearby.around(self, date: Date) -> List<Reading> {
+  var found = List<Reading>()
+  for offset in -1..=1 {
+    found.extend(@by_date.get(shifted(date, offset)) else continue)
+  }
+
+  found
+}
+
+fn shifted(date: Date, days: Int) -> time.Date {
+  date.plus_days(days) else panic("a Date is far from both ends of the calendar")
 }
 
 fn on_date(state: State, viewer: Viewer, block: Str, date: time.Date) -> List<Reading> {

@@ -7,7 +7,7 @@ import ./access { Viewer }
 import ./days
 import ./readings
 import ./state { Backfill, DayResult, State }
-import ./weather { Date }
+import ./weather { Date, DateRange }
 
 // This bounds how long one estate holds a worker, or the store.
 const days_per_slice = 100
@@ -25,7 +25,11 @@ pub fn next(state: State, viewer: Viewer, id: Str) -> Slice {
   while at < end {
     (block_index, day_index) = (at / backfill.dates.size(), at % backfill.dates.size())
     count = min(end - at, backfill.dates.size() - day_index)
-    dates = List.filled_by(count, i => backfill.dates.nth(day_index + i))
+    dates = DateRange {
+      from: backfill.dates.nth(day_index),
+      to: backfill.dates.nth(day_index + count - 1),
+    }
+
     slice.add_days(state, viewer, backfill.blocks[block_index], dates)
     at += count
   }
@@ -33,14 +37,15 @@ pub fn next(state: State, viewer: Viewer, id: Str) -> Slice {
   slice
 }
 
-fn Slice.add_days(edit self, state: State, viewer: Viewer, name: Str, dates: [Date]) {
+fn Slice.add_days(edit self, state: State, viewer: Viewer, name: Str, dates: DateRange) {
   block = access.block(state, viewer, name)
   local =
     tzdata.load(block.settings.zone) else panic("a block's zone was checked when it was saved")
   @revisions.push((name, block.revision))
-  for date in dates {
-    nearby = readings.around(state, viewer, name, date)
-    totals = days.work_out(nearby, local, date, block.settings.thresholds)
+  nearby = readings.near(state, viewer, name, dates)
+  for index in 0..dates.size() {
+    date = dates.nth(index)
+    totals = days.work_out(nearby.around(date), local, date, block.settings.thresholds)
     @days.push(WorkedDay {
       block: name,
       date,
