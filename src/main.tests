@@ -3,7 +3,9 @@ import server/access_test { Customer }
 import server/request_search
 import server/scenarios { anonymous, day, wait }
 import server/two_worlds
-import ./clients { add_block, backfill, log_in, logger_file, sign_up, steady, upload, with_server }
+import ./clients {
+  add_block, ask_for_backfill, backfill, log_in, logger_file, sign_up, steady, upload, with_server,
+}
 
 fn set_up_estate(name: Str) -> Customer {
   (owner, spare) = (sign_up(name), log_in(name))
@@ -11,7 +13,10 @@ fn set_up_estate(name: Str) -> Customer {
   file = logger_file("2026-04-01T00:00:00Z", steady(24, 12))
   expect upload(owner, [("{name}-slope", file)]).status() == 200
   backfill(owner, ["{name}-slope"], "2026-04-01", "2026-04-02")
-  expect owner.get("/days?from=2026-04-01&to=2026-04-02&block={name}-slope").status() == 200
+  for path in ["/days", "/days.csv"] {
+    expect owner.get("{path}?from=2026-04-01&to=2026-04-02&block={name}-slope").status() == 200
+  }
+
   Customer { people: [owner], leavers: [(spare, spare.new_request("POST", "/logout", ""))] }
 }
 
@@ -26,16 +31,25 @@ test "no sequence of requests breaks a rule" (seed: request_search.Seed) with sc
 }
 
 // This runs in two worlds, and Ann adds her block in only one. It fails if Bo or a guest is sent
-// anything different.
+// anything different. It tries each of the scene's words in each input of a query, so it needs a
+// small scene.
 test "nobody else can tell that Ann has a block" with scenarios {
   set_time_limit(5m)
   two_worlds.run(with_server, worlds => {
-    (ann, bo) = (set_up_estate("ann").people[0], set_up_estate("bo").people[0])
+    (ann, bo) = (sign_up("ann"), sign_up("bo"))
     _ = worlds.secretly(
       owner: ann,
       outsiders: [bo, anonymous()],
       () => ann.put("/blocks/hidden", `{"zone":"UTC"}`),
     )
+
+    for outsider in [bo, anonymous()] {
+      _ = upload(outsider, [("hidden", logger_file("2026-04-01T00:00:00Z", [12]))])
+      _ = ask_for_backfill(outsider, ["hidden"], "2026-04-01", "2026-04-01")
+      for path in ["/days", "/days.csv"] {
+        _ = outsider.get("{path}?from=2026-04-01&to=2026-04-01&block=hidden")
+      }
+    }
   })
 }
 

@@ -1,8 +1,11 @@
 // The routes that show stored results. A day that hasn't been backfilled has no row.
+import csv
 import error
 import json { Json }
 import time
+import server/exports
 import server/http { Request, SignedIn }
+import server/sheets
 import server/verbs { Verbs }
 import ./access { Viewer }
 import ./inputs
@@ -10,10 +13,13 @@ import ./state { DayResult, State, database }
 import ./totals { DegreeDays, Status }
 import ./weather { Celsius, Date, DateRange }
 
-// A JSON reply is built in memory.
+// A JSON reply is built in memory. The sheet isn't, and has no limit.
 const max_json_days = 20_000
 
-pub fn add_routes(edit router: http.Router<Text>) { router.read("GET /days", list) }
+pub fn add_routes(edit router: http.Router<Text>) {
+  router.read("GET /days", list)
+  router.with(exports.long, group => group.stream("GET /days.csv", download))
+}
 
 data Row {
   block: Text,
@@ -31,6 +37,7 @@ data Row {
 }
 
 Row is Json { writes_null = true }
+Row is csv.Csv
 
 fn Row.new(block: Str, date: time.Date, day: DayResult) -> Row {
   // What an estate is shown keeps the limits on what's stored.
@@ -90,4 +97,35 @@ fn list(caller: SignedIn<Text>, request: Request, wanted: Wanted) -> DaysReply {
 
     DaysReply { days }
   })
+}
+
+// The sheet shows the results as they were at one moment, even while a backfill is running.
+fn download(caller: SignedIn<Text>, edit out: http.Stream, wanted: Wanted) {
+  dates = inputs.date_range(wanted.from, wanted.to)
+
+  // so that a block called 3-4 isn't shown as a date
+  var sheet = csv.Writer.for_people(',', [:words])
+  sheet.write_header<Row>()
+  sheets.send(
+    database.upload_folder().path,
+    caller.id,
+    exports.File { name: "days-{dates.from}-to-{dates.to}.csv" },
+    take sheet,
+    database.state(),
+    (state, rows) => {
+      viewer = access.viewer_for(caller)
+      estate = viewer.estate()
+      for block in wanted.blocks(state, viewer) {
+        walk =
+          state.results.all().from((estate, block, dates.from)).through((estate, block, dates.to))
+        rows.of(walk, ((_, _, date), stored, cells) => {
+          cells.write_record(Row(block, date, viewer.open(stored))) catch _ {
+            panic("a Row fits its own header")
+          }
+        })
+      }
+    },
+    () => database.members().get(caller.id) is some(member) and not member.disabled,
+    edit out,
+  )
 }

@@ -145,3 +145,30 @@ test "whatever fails, a backfill that was accepted finishes with the right resul
     expect summary(ann, "from=2025-01-01&to=2026-12-31").size == 102
   })
 }
+
+test "the sheet has a row for each block and day, and leaves what's unknown blank" with scenarios {
+  with_server(() => {
+    ann = estate_with_readings()
+    expect ann.put("/blocks/3-4", `{"zone":"UTC","frost_c":-2}`).status() == 200
+    backfill(ann, ["north", "3-4"], "2026-04-01", "2026-04-04")
+    reply = ann.get("/days.csv?from=2026-04-02&to=2026-04-03")
+    expect reply.header("content-type") == "text/csv; charset=utf-8"
+    expect reply.header("content-disposition").contains("days-2026-04-02-to-2026-04-03.csv")
+    expect reply.body.split_text("\r\n").list() == [
+      "\u{feff}block,date,status,degree_days,frost_hours,hours,estimated_hours,missing_hours,"
+        + "zone,base_c,cap_c,frost_c",
+      `"'3-4","2026-04-02","incomplete","","","24","0","24","UTC","10.00","30.00","-2.00"`,
+      `"'3-4","2026-04-03","incomplete","","","24","0","24","UTC","10.00","30.00","-2.00"`,
+      "north,2026-04-02,estimated,2.83,4,24,3,0,Europe/Paris,10.00,30.00,0.00",
+      "north,2026-04-03,incomplete,,0,24,0,2,Europe/Paris,10.00,30.00,0.00",
+      "",
+    ]
+
+    expect ann.get("/days.csv?{four_days}&block=north").body.lines().size == 5
+    expect ann.get("/days.csv?{four_days}&block=west").status() == 400
+
+    bo = sign_up("bo")
+    add_block(bo, "north")
+    expect bo.get("/days.csv?{four_days}").body.lines().size == 1
+  })
+}
