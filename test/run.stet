@@ -1,15 +1,21 @@
-// A short check of the built server, with real sockets and files. It runs in an empty folder, with
-// the program's path in PROGRAM, a free port in PORT, and its address in URL.
+// Runs the built server at full size, with real sockets and files. It starts in an empty folder,
+// with the program's path in PROGRAM, a free port in PORT, and its address in URL.
 import exec
 import json { Json }
+import multipart
 import settings
+import tasks
+import time
 import unix
 import web
 
 data Login is Json { name: Text, password: Text }
 data Joined is Json { token: Text }
-data Block is Json { block: Text, zone: Text }
-data Blocks is Json { blocks: List<Block> }
+data Wanted is Json { blocks: List<Text>, from: Text, to: Text }
+data Backfill is Json { id: Text, status: Text }
+
+const block_count = 40
+const days_in_decade = 3_653
 
 // Starts the server, and waits until it says that it's ready.
 fn start() -> exec.Child {
@@ -20,24 +26,99 @@ fn start() -> exec.Child {
   server
 }
 
-fn main() {
-  url = settings.url("URL") else panic("URL isn't set")
-  var api = web.Client { site: web.site(url) }, server = start()
-  login = Login { name: "ann", password: "a long password" }
-  token = api.post_json<Joined>("/join", json.encode(login)).token
-  api.auth = web.bearer_from_secret(copy token, url)
-  _ = api.request("/blocks/north", web.Request { method: "PUT", body: :json(`{"zone":"UTC"}`) })
+fn check(holds: Bool, what: Literal) {
+  if not holds { panic(what) }
+}
 
-  // The block is really on the disk.
+fn sign_up(name: Str) -> web.Client {
+  url = settings.url("URL") else panic("URL isn't set")
+  var estate = web.Client { site: web.site(url), timeout: 2m }
+  token = estate.post_json<Joined>("/join", json.encode(Login {
+    name,
+    password: "a long password",
+  })).token
+
+  estate.auth = web.bearer_from_secret(copy token, url)
+  estate
+}
+
+fn add_block(estate: web.Client, name: Str) {
+  _ = estate.request("/blocks/{name}", web.Request {
+    method: "PUT",
+    body: :json(`{"zone":"Europe/Paris"}`),
+  })
+}
+
+// Sends a reading for every hour from the start of 2000 in UTC.
+fn upload(estate: web.Client, block: Str, days: Int, temperature: Str) {
+  first = time.parse("2000-01-01T00:00:00Z") else panic("that's a timestamp")
+  var file = "time,temperature_c\n"
+  for hour in 0..days * 24 { file.add("{first + 1h * hour},{temperature}\n") }
+  form = multipart.encode([:file(block, "logger.csv", "text/csv", file)])
+  _ = estate.request("/readings", web.Request {
+    method: "POST",
+    body: :bytes(form.content_type, form.body),
+  })
+}
+
+fn ask(estate: web.Client, wanted: Wanted) -> Text {
+  estate.post_json<Backfill>("/backfills", json.encode(wanted)).id
+}
+
+fn is_done(estate: web.Client, id: Str) -> Bool {
+  estate.get_json<Backfill>("/backfills/{id}").status == "done"
+}
+
+fn wait_until_done(estate: web.Client, id: Str) {
+  deadline = Clock.monotonic() + 3m
+  while not is_done(estate, id) {
+    check(Clock.monotonic() < deadline, "a backfill didn't finish")
+    _ = tasks.sleep(10ms)
+  }
+}
+
+fn sheet(estate: web.Client) -> Text {
+  estate.get("/days.csv?from=1970-01-01&to=2099-12-31").text()
+}
+
+fn main() {
+  var server = start()
+  (ann, bo) = (sign_up("ann"), sign_up("bo"))
+  blocks = List<Text>.filled_by(block_count, i => "block-{i}")
+  for block in blocks { add_block(ann, block) }
+  add_block(bo, "valley")
+
+  // The first is the most days that a batch may have, and nearly the most bytes.
+  upload(ann, "block-0", 10_000, "17.50000")
+  upload(bo, "valley", 3, "-1")
+
+  decade = Wanted { blocks, from: "2008-01-01", to: "2017-12-31" }
+  long = ask(ann, decade)
+  wait_until_done(bo, ask(bo, Wanted { blocks: ["valley"], from: "2000-01-02", to: "2000-01-02" }))
+  check(sheet(bo).contains("valley,2000-01-02,measured,0.00,24,24,"), "the frost is wrong")
+  check(not is_done(ann, long), "the morning check waited for another estate's ten years")
+
   _ = exec.stop(server, :kill, 0s)
   server = start()
-  if api.get_json<Blocks>("/blocks").blocks != [Block { block: "north", zone: "UTC" }] {
-    panic("the block is lost")
-  }
+  wait_until_done(ann, long)
+  first = sheet(ann)
+  check(first.lines().size == 1 + block_count * days_in_decade, "days were lost in the crash")
+  check(first.count(",measured,7.50,0,") == days_in_decade, "the degree days are wrong")
+
+  wait_until_done(ann, ask(ann, decade))
+  check(sheet(ann) == first, "a second backfill stored different results")
+
+  // 500 days of each block is the most that a JSON reply may have.
+  check(
+    ann.get("/days?from=2008-01-01&to=2009-05-14").json().at("days").items().count() == 20_000,
+    "the longest reply is wrong",
+  )
+  check(
+    ann.send("/days?from=2008-01-01&to=2009-05-15", web.Request {}).status() == 400,
+    "a longer reply wasn't refused",
+  )
 
   // On Windows, :term is a kill.
   stopped = exec.stop(server, :term, 10s)
-  if stopped is not :exited(0) and Process.system() is not :windows {
-    panic("the server didn't stop cleanly")
-  }
+  check(stopped is :exited(0) or Process.system() is :windows, "the server didn't stop cleanly")
 }
