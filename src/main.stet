@@ -48,7 +48,8 @@ fn main() {
   host = settings.host("HOST") else "127.0.0.1"
   port = settings.port("PORT") else 8080
 
-  http_config = http.Config { max_body: 65_536, logged_params: ["block"] }
+  // `calls_per_tenant` keeps one estate's waiting uploads from taking every slot.
+  http_config = http.Config { max_body: 65_536, calls_per_tenant: 128, logged_params: ["block"] }
 
   // Check the settings first, since opening the data may upgrade it, and that can't be undone.
   http_config.validate(host)

@@ -172,3 +172,18 @@ test "the sheet has a row for each block and day, and leaves what's unknown blan
     expect bo.get("/days.csv?{four_days}").body.lines().size == 1
   })
 }
+
+test "batches for the same day that arrive together are all kept" with scenarios {
+  with_server(() => {
+    ann = sign_up("ann")
+    add_block(ann, "north")
+    statuses = simulate(only: [], () => tasks.map_index(3, i => {
+      file = logger_file("2026-04-01T00:00:00Z", steady(8 * i, none) + steady(8, 13))
+      upload(ann, [("north", file)]).status()
+    }))
+
+    expect statuses == [200, 200, 200]
+    backfill(ann, ["north"], "2026-04-01", "2026-04-01")
+    expect summary(ann) == ["measured 3.00 0"]
+  })
+}

@@ -1,4 +1,5 @@
-import server/scenarios { TestClient }
+import tasks
+import server/scenarios { TestClient, set_disk_fault, wait }
 import ./clients { add_block, logger_file, sign_up, steady, upload, with_server }
 
 fn estate_with_blocks() -> TestClient {
@@ -54,5 +55,23 @@ test "a batch covers at most 10,000 days" with scenarios {
       ("south", spaced(Moment.epoch(), 24h, 5_001)),
     ]
     expect upload(estate_with_blocks(), files).status() == 413
+  })
+}
+
+test "an estate that floods the server with batches doesn't shut out another" with scenarios {
+  with_server(() => {
+    (ann, bo) = (estate_with_blocks(), sign_up("bo"))
+    add_block(bo, "north")
+    file = logger_file("2026-04-01T00:00:00Z", [1])
+    set_disk_fault(:slow(100ms))
+    (statuses, _) = tasks.all(
+      () => tasks.map_index(140, _ => upload(ann, [("north", file)]).status()),
+      () => {
+        wait(1s)
+        expect upload(bo.with_timeout(500ms), [("north", file)]).status() == 200
+      },
+    )
+
+    expect statuses.count(it => it == 200) == 128 and statuses.count(it => it == 429) == 12
   })
 }
