@@ -13,12 +13,18 @@ import ./state { DayResult, State, database }
 import ./totals { DegreeDays, Status }
 import ./weather { Celsius, Date, DateRange }
 
-// A JSON reply is built in memory. The sheet isn't, and has no limit.
+// These count each block's days. A JSON reply is built in memory, and a sheet in a file.
 const max_json_days = 20_000
+const max_sheet_days = 2_000_000
 
 pub fn add_routes(edit router: http.Router<Text>) {
   router.read("GET /days", list)
-  router.with(exports.long, group => group.stream("GET /days.csv", download))
+
+  // The longest sheet takes about 10 s, and other requests get their turns meanwhile.
+  router.with(
+    http.Options { ..exports.long, cpu: 60s },
+    group => group.stream("GET /days.csv", download),
+  )
 }
 
 data Row {
@@ -72,6 +78,14 @@ fn Wanted.blocks(self, state: State, viewer: Viewer) -> List<Text> {
   state.blocks.all().under(viewer.estate()).keys().map(((_, name)) => name)
 }
 
+fn check_size(blocks: [Text], dates: DateRange, max_days: Int) {
+  error.check(
+    blocks.size * dates.size() <= max_days,
+    "That's more than {max_days} days, over all the blocks.",
+    code: "too_many_days",
+  )
+}
+
 data DaysReply is Json { days: List<Row> }
 
 fn list(caller: SignedIn<Text>, request: Request, wanted: Wanted) -> DaysReply {
@@ -79,18 +93,14 @@ fn list(caller: SignedIn<Text>, request: Request, wanted: Wanted) -> DaysReply {
   database.read(request, state => {
     viewer = access.viewer_for(caller)
     estate = viewer.estate()
-    var days = List<Row>()
-    for block in wanted.blocks(state, viewer) {
-      for stored in state.results.all()
-          .from((estate, block, dates.from))
-          .through((estate, block, dates.to)) {
-        if days.size == max_json_days {
-          fail error.bad_request(
-            "That's over 20,000 days. Ask for fewer, or for the sheet.",
-            code: "too_many_days",
-          )
-        }
+    blocks = wanted.blocks(state, viewer)
+    check_size(blocks, dates, max_json_days)
 
+    var days = List<Row>()
+    for block in blocks {
+      walk =
+        state.results.all().from((estate, block, dates.from)).through((estate, block, dates.to))
+      for stored in walk {
         days.push(Row(block, stored.key().2, viewer.open(stored.value())))
       }
     }
@@ -115,7 +125,9 @@ fn download(caller: SignedIn<Text>, edit out: http.Stream, wanted: Wanted) {
     (state, rows) => {
       viewer = access.viewer_for(caller)
       estate = viewer.estate()
-      for block in wanted.blocks(state, viewer) {
+      blocks = wanted.blocks(state, viewer)
+      check_size(blocks, dates, max_sheet_days)
+      for block in blocks {
         walk =
           state.results.all().from((estate, block, dates.from)).through((estate, block, dates.to))
         rows.of(walk, ((_, _, date), stored, cells) => {
