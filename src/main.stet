@@ -51,9 +51,15 @@ fn main() {
   // `calls_per_tenant` keeps one estate's waiting uploads from taking every slot.
   http_config = http.Config { max_body: 65_536, calls_per_tenant: 128, logged_params: ["block"] }
 
+  // Each of an estate's loggers may log in by itself, and mustn't end the others' sessions.
+  store_options = saved_state.Options {
+    members: members.Options { max_sessions_per_member: 2_000 },
+  }
+
   // Check the settings first, since opening the data may upgrade it, and that can't be undone.
   http_config.validate(host)
-  with saved_state.Store = saved_state_disk.open(database), Workers = workers.new_queue() {
+  with saved_state.Store = saved_state_disk.open(database, store_options),
+      Workers = workers.new_queue() {
     // Up to four cores serve requests. They share what's provided above, and each has its own
     // copy of anything that's created inside this call.
     cores.each(config.core_count(port), _ => {

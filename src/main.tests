@@ -61,3 +61,11 @@ test "an old session needs the password to delete the account" with scenarios {
     expect ann.call("DELETE", "/me", `{"password":"ann password"}`).status() == 204
   })
 }
+
+test "an estate's loggers don't log its manager out" with scenarios {
+  with_server(() => {
+    manager = sign_up("ann")
+    for _ in 0..30 { _ = log_in("ann") }
+    expect manager.get("/blocks").status() == 200
+  })
+}
