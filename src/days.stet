@@ -14,7 +14,8 @@ spec fn is_in_last_hour(at: Moment, local: Zone, date: Date, hour_count: Size) -
 }
 
 // Returns the totals for `date`. The readings may be in any order, and may include other days'.
-pub fn work_out(readings: [Reading], local: Zone, date: Date, thresholds: Thresholds) -> Totals {
+pub fn work_out(readings: [Reading], local: Zone, date: Date, thresholds: Thresholds) -> Totals
+    uses nothing {
   claim result.thresholds == thresholds
 
   // Frost hours never exceed the time from this midnight to the next.

@@ -3,7 +3,7 @@ import error
 import time
 import server/private_rows { Private }
 import ./access { Viewer }
-import ./state { DayOfReadings, State }
+import ./state { DayOfReadings, DayKey, State }
 import ./weather { Date, DateRange, Reading }
 
 // Readings that have just arrived, by block and UTC date, in the order that they were sent.
@@ -19,6 +19,11 @@ pub fn add_to_batch(edit batch: Batch, block: Str, readings: [Reading]) {
 pub fn save(edit state: State, viewer: Viewer, batch: Batch) {
   estate = viewer.estate()
   for (block, date), arriving in batch {
+    invariant every key: DayKey {
+      identical(state.readings.row(key), (old state).readings.row(key))
+        or (key.0 == estate and state.readings.row(key) is some(row) and row.owner == estate)
+    }
+
     day = DayOfReadings.of(merged(on_date(state, viewer, block, date), arriving))
       else fail error.conflict(
         "A block can have at most 1,440 readings in a day.",

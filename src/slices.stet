@@ -6,7 +6,7 @@ import server/private_rows { Private }
 import ./access { Viewer }
 import ./days
 import ./readings
-import ./state { Backfill, DayResult, State }
+import ./state { Backfill, DayResult, DayKey, State }
 import ./weather { Date, DateRange }
 
 // This bounds how long one estate holds a worker, or the store.
@@ -65,6 +65,11 @@ pub fn save(edit state: State, viewer: Viewer, id: Str, take worked: Slice) -> B
 
   estate = viewer.estate()
   for day in slice.days {
+    invariant every key: DayKey {
+      identical(state.results.row(key), (old state).results.row(key))
+        or (key.0 == estate and state.results.row(key) is some(row) and row.owner == estate)
+    }
+
     state.results.put((estate, day.block, day.date), Private(estate, day.result))
   }
 

@@ -98,7 +98,8 @@ pub State is saved_state.Stored {
       and readings.all_changes(before.readings, (key, _, row) => is_own(estate, key.0, row))
       and results.all_changes(before.results, (key, _, row) => is_own(estate, key.0, row))
       and backfills.all_changes(before.backfills, (key, _, row) => is_own(estate, key.0, row))
-    tx.guard_rule("an estate can change only its own rows", only_own_rows)
+    kept = tx.keeps_rule("an estate can change only its own rows", only_own_rows)
+    proved require kept
 
     tx.guard_rule(
       "an estate has at most 500 blocks",
