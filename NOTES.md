@@ -20,3 +20,28 @@
 5. Backfilling the same readings twice stores identical results.
 6. Another estate's ten-year backfill doesn't hold up my morning frost check.
 7. No other estate can see or change my blocks, readings or results.
+
+## Other rules
+- Temperatures are in Celsius, from -90 to 70, and dates are from 1970 to 2099.
+- A reading is rounded to the nearest hundredth of a degree. An hour's mean and an estimate are
+  rounded down to one, and degree days to the nearest.
+- A reading at midnight belongs to the day that it begins. So a logger has to report at least hourly
+  for its days to be complete.
+- Where clocks move by half an hour, the day's last hour takes the half that's left over. A date that
+  a zone skipped has 0 hours, and adds nothing.
+- A block has one series of readings. A new one replaces any at the same instant, so a file can be
+  sent again, or corrected. Readings and blocks can't be removed, except with the whole estate.
+- A row with a blank temperature is a gap, and is skipped. Columns are found by name in any case, and
+  other columns are ignored.
+- One bad row refuses the whole batch, and the reply gives its file and line.
+- Stored results change only when a backfill covers them. Each uses the block's readings and settings
+  as they are when it's stored, and shows those settings.
+- A day that hasn't been backfilled has no row. One that was, with no readings, is incomplete, even if
+  it's in the future.
+- A block's name is 1 to 64 of a-z, 0-9, - and _.
+- An estate may have 500 blocks, 5,000,000 days of readings over all its blocks, 1,440 readings in a
+  block's UTC day, 1,000,000 backfills of which 100 are unfinished, and 128 requests open at once.
+  Its 2,001st session ends the one that was used least recently.
+- A batch may have 8 MiB, 1,000 files and 10,000 days over all its blocks, and a file 1,000 columns.
+  One that adds to thousands of days that are nearly full may be refused, and has to be split.
+- JSON may be asked for 20,000 days over all the blocks, and a sheet for 2,000,000.

@@ -1,4 +1,88 @@
 # Vineyard Degree Day Backfiller
 
-An HTTP service that works out growing degree days and frost hours for each block of a vineyard.
-SPEC.md says what it's for, and NOTES.md lists its rules.
+An HTTP service that turns field loggers' temperatures into daily growing degree days and frost
+hours for each block of a vineyard. It fills gaps within a day, and never across midnight. Many
+estates can share it: backfills take turns, a hundred days at a time, and go on after a restart.
+
+## Running it
+
+    stet build
+    tmp/main
+
+It listens on 127.0.0.1:8080, and keeps its data in data/. `HOST`, `PORT` and `DATA` change those.
+It doesn't speak TLS, so put a proxy in front of it before loggers send passwords over a network.
+
+Sign up an estate, add a block, upload a logger's file, backfill, and download the sheet:
+
+    TOKEN=$(curl -s 127.0.0.1:8080/join --json '{"name":"clos-ann","password":"a long password"}' |
+      sed 's/.*"token":"\([^"]*\)".*/\1/')
+    api() { curl -s -H "Authorization: Bearer $TOKEN" "127.0.0.1:8080$@"; echo; }
+
+    api /blocks/north -X PUT --json '{"zone":"Europe/Paris"}'
+    printf '%s\n' time,temperature_c 2026-04-01T00:00:00+02:00,-2 2026-04-01T14:00:00+02:00,19 \
+      2026-04-01T23:00:00+02:00,4 2026-04-02T03:00:00+02:00,-1 > north.csv
+    api /readings -F north=@north.csv
+    api /backfills --json '{"blocks":["north"],"from":"2026-04-01","to":"2026-04-02"}'
+    sleep 1
+    api '/days.csv?from=2026-04-01&to=2026-04-02'
+
+That gives:
+
+    block,date,status,degree_days,frost_hours,hours,estimated_hours,missing_hours,zone,base_c,cap_c,frost_c
+    north,2026-04-01,estimated,2.14,2,24,21,0,Europe/Paris,10.00,30.00,0.00
+    north,2026-04-02,incomplete,,1,24,0,23,Europe/Paris,10.00,30.00,0.00
+
+## Routes
+
+| Route | What it does |
+|-|-|
+| `POST /join`, `POST /login` | Take a `name` and a `password`, and return a `token` that lasts 30 days |
+| `POST /logout`, `DELETE /me` | End the session, or delete the estate and its data (send the `password`) |
+| `PUT /blocks/:block` | Adds a block or replaces its settings: `zone`, `base_c` (10), `cap_c` (30) and `frost_c` (0) |
+| `GET /blocks` | Lists the estate's blocks |
+| `POST /readings` | Takes a multipart form of CSV files, each in a field named after its block. A file has the columns `time` (RFC 3339, with an offset) and `temperature_c` |
+| `POST /backfills` | Starts a backfill of `blocks` for the dates `from` and `to`, and all between |
+| `GET /backfills/:id` | Shows whether it's `running` or `done`, and how far it has got |
+| `GET /days?from=…&to=…` | Returns stored results as JSON. Add `&block=…` once or more for just those blocks |
+| `GET /days.csv?from=…&to=…` | The same, as a sheet |
+| `GET /healthz` | Says that the server is ready |
+
+## How a day is worked out
+
+A day runs from one midnight to the next in the block's zone, so it may have 23 or 25 hours. An
+hour's temperature is the mean of its readings. An hour without any is estimated on a straight line
+between the nearest measured hours of the same day. Degree days are the day's average of each hour's
+warmth above the base, up to the cap. A frost hour is one that's below the frost threshold.
+
+| `status` | Means |
+|-|-|
+| `measured` | Every hour has a reading |
+| `estimated` | Some hours were filled in, and `estimated_hours` says how many |
+| `incomplete` | A gap reaches midnight, and `missing_hours` says how long it is. There are no degree days, and the frost hours count only the other hours. They're blank if there are none |
+
+NOTES.md has the finer rules and the limits.
+
+## What's proved, and what's tested
+
+Proved, for any readings and thresholds, taking the time zone library's word for local dates:
+- No reading from another local day can change a day's result, so no estimate draws on two days.
+- A gap is filled unless it reaches midnight, and an estimate lies on the line between its neighbors.
+  A day is marked incomplete exactly when its first hour or its last has no reading.
+- Degree days are between zero and the cap minus the base.
+- Frost hours never exceed the time from that day's midnight to the next.
+
+It's also proved that a change only edits the rows of the estate that it's made for, and that a
+request only opens the signed-in estate's rows. That trusts sign-in and the store.
+
+Only tested:
+- The exact degree days and frost hours, against worked examples and a plain version.
+- Reading files, finding a day's stored readings, saving each result under the right block and date,
+  and writing the JSON and the sheet.
+- That a repeated backfill stores identical results. The compiler does check that working out a day
+  uses no clock and nothing random.
+- That a morning check doesn't wait for a long backfill, and that an accepted backfill finishes
+  despite crashes and disk faults. On four cores, ten years of 500 blocks took 47 s, and another
+  estate's checks meanwhile took at most 53 ms.
+- That no route gives away another estate's names or counts.
+
+The limits in NOTES.md are checked as the server runs.
