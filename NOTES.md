@@ -44,4 +44,4 @@
   Its 2,001st session ends the one that was used least recently.
 - A batch may have 8 MiB, 1,000 files and 10,000 days over all its blocks, and a file 1,000 columns.
   One that adds to thousands of days that are nearly full may be refused, and has to be split.
-- JSON may be asked for 20,000 days over all the blocks, and a sheet for 2,000,000.
+- JSON may be asked for 20,000 days over all the blocks, and a sheet for 200,000.

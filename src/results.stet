@@ -3,28 +3,24 @@ import csv
 import error
 import json { Json }
 import time
-import server/exports
-import server/http { Request, SignedIn }
+import server/http { Request, Response, SignedIn }
 import server/sheets
 import server/verbs { Verbs }
 import ./access { Viewer }
 import ./inputs
 import ./state { DayResult, State, database }
 import ./totals { DegreeDays, Status }
-import ./weather { Celsius, Date, DateRange }
+import ./weather { Celsius, Date }
 
-// These count each block's days. A JSON reply is built in memory, and a sheet in a file.
+// These count each block's days. A sheet's is a year of the most blocks that an estate can have.
 const max_json_days = 20_000
-const max_sheet_days = 2_000_000
+const max_sheet_days = 200_000
 
 pub fn add_routes(edit router: http.Router<Text>) {
   router.read("GET /days", list)
 
-  // The longest sheet takes about 10 s, and other requests get their turns meanwhile.
-  router.with(
-    http.Options { ..exports.long, cpu: 60s },
-    group => group.stream("GET /days.csv", download),
-  )
+  // With a time limit, a long sheet may go on while its core serves other requests.
+  router.with(http.Options { time_limit: 1m }, group => group.read("GET /days.csv", download))
 }
 
 data Row {
@@ -78,66 +74,45 @@ fn Wanted.blocks(self, state: State, viewer: Viewer) -> List<Text> {
   state.blocks.all().under(viewer.estate()).keys().map(((_, name)) => name)
 }
 
-fn check_size(blocks: [Text], dates: DateRange, max_days: Int) {
+// Returns the rows in order of block and then date.
+fn Wanted.rows(self, state: State, viewer: Viewer, max_days: Int) -> List<Row> {
+  dates = inputs.date_range(@from, @to)
+  blocks = @blocks(state, viewer)
   error.check(
     blocks.size * dates.size() <= max_days,
     "That's more than {max_days} days, over all the blocks.",
     code: "too_many_days",
   )
+
+  estate = viewer.estate()
+  var rows = List<Row>()
+  for block in blocks {
+    walk = state.results.all().from((estate, block, dates.from)).through((estate, block, dates.to))
+    for stored in walk {
+      rows.push(Row(block, stored.key().2, viewer.open(stored.value())))
+    }
+  }
+
+  rows
 }
 
 data DaysReply is Json { days: List<Row> }
 
 fn list(caller: SignedIn<Text>, request: Request, wanted: Wanted) -> DaysReply {
-  dates = inputs.date_range(wanted.from, wanted.to)
   database.read(request, state => {
-    viewer = access.viewer_for(caller)
-    estate = viewer.estate()
-    blocks = wanted.blocks(state, viewer)
-    check_size(blocks, dates, max_json_days)
-
-    var days = List<Row>()
-    for block in blocks {
-      walk =
-        state.results.all().from((estate, block, dates.from)).through((estate, block, dates.to))
-      for stored in walk {
-        days.push(Row(block, stored.key().2, viewer.open(stored.value())))
-      }
-    }
-
-    DaysReply { days }
+    DaysReply { days: wanted.rows(state, access.viewer_for(caller), max_json_days) }
   })
 }
 
-// The sheet shows the results as they were at one moment, even while a backfill is running.
-fn download(caller: SignedIn<Text>, edit out: http.Stream, wanted: Wanted) {
-  dates = inputs.date_range(wanted.from, wanted.to)
+fn download(caller: SignedIn<Text>, request: Request, wanted: Wanted) -> Response {
+  database.read(request, state => {
+    // With :words, a block called 3-4 isn't shown as a date.
+    var sheet = csv.Writer.for_people(',', [:words])
+    sheet.write_header<Row>()
+    for row in wanted.rows(state, access.viewer_for(caller), max_sheet_days) {
+      sheet.write_record(row) catch _ { panic("a Row fits its own header") }
+    }
 
-  // so that a block called 3-4 isn't shown as a date
-  var sheet = csv.Writer.for_people(',', [:words])
-  sheet.write_header<Row>()
-  sheets.send(
-    database.upload_folder().path,
-    caller.id,
-    exports.File { name: "days-{dates.from}-to-{dates.to}.csv" },
-    take sheet,
-    database.state(),
-    (state, rows) => {
-      viewer = access.viewer_for(caller)
-      estate = viewer.estate()
-      blocks = wanted.blocks(state, viewer)
-      check_size(blocks, dates, max_sheet_days)
-      for block in blocks {
-        walk =
-          state.results.all().from((estate, block, dates.from)).through((estate, block, dates.to))
-        rows.of(walk, ((_, _, date), stored, cells) => {
-          cells.write_record(Row(block, date, viewer.open(stored))) catch _ {
-            panic("a Row fits its own header")
-          }
-        })
-      }
-    },
-    () => database.members().get(caller.id) is some(member) and not member.disabled,
-    edit out,
-  )
+    sheets.download("days-{wanted.from}-to-{wanted.to}.csv", sheet)
+  })
 }

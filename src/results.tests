@@ -188,12 +188,12 @@ test "batches for the same day that arrive together are all kept" with scenarios
   })
 }
 
-test "a sheet can be asked for 2,000,000 days, and JSON for 20,000" with scenarios {
+test "a sheet can be asked for 200,000 days, and JSON for 20,000" with scenarios {
   with_server(() => {
     ann = sign_up("ann")
     for i in 0..50 { add_block(ann, "block-{i}") }
-    expect ann.get("/days.csv?from=1970-01-01&to=2079-07-07").status() == 200
-    expect ann.get("/days.csv?from=1970-01-01&to=2079-07-08").text_at("error") == "too_many_days"
+    expect ann.get("/days.csv?from=1970-01-01&to=1980-12-13").status() == 200
+    expect ann.get("/days.csv?from=1970-01-01&to=1980-12-14").text_at("error") == "too_many_days"
     expect ann.get("/days?from=1970-01-01&to=1971-02-04").status() == 200
     expect ann.get("/days?from=1970-01-01&to=1971-02-05").text_at("error") == "too_many_days"
   })

@@ -77,8 +77,9 @@ fn wait_until_done(estate: web.Client, id: Str) {
   }
 }
 
+// For 40 blocks, this is the most days that a sheet may have.
 fn sheet(estate: web.Client) -> Text {
-  estate.get("/days.csv?from=1970-01-01&to=2099-12-31").text()
+  estate.get("/days.csv?from=2005-01-01&to=2018-09-09").text()
 }
 
 fn main() {
@@ -90,12 +91,12 @@ fn main() {
 
   // The first is the most days that a batch may have, and nearly the most bytes.
   upload(ann, "block-0", 10_000, "17.50000")
-  upload(bo, "valley", 3, "-1")
+  upload(bo, "valley", 3_000, "-1")
 
   decade = Wanted { blocks, from: "2008-01-01", to: "2017-12-31" }
   long = ask(ann, decade)
-  wait_until_done(bo, ask(bo, Wanted { blocks: ["valley"], from: "2000-01-02", to: "2000-01-02" }))
-  check(sheet(bo).contains("valley,2000-01-02,measured,0.00,24,24,"), "the frost is wrong")
+  wait_until_done(bo, ask(bo, Wanted { blocks: ["valley"], from: "2008-01-02", to: "2008-01-02" }))
+  check(sheet(bo).contains("valley,2008-01-02,measured,0.00,24,24,"), "the frost is wrong")
   check(not is_done(ann, long), "the morning check waited for another estate's ten years")
 
   _ = exec.stop(server, :kill, 0s)
