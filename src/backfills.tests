@@ -1,6 +1,5 @@
 import tasks
-import server/scenarios { TestClient, kill, set_disk_fault, start, wait }
-import server/scenarios_disk { disk_store_rows }
+import server/scenarios { TestClient, count_writes_containing, kill, set_disk_fault, start, wait }
 import ./clients { add_block, ask_for_backfill, sign_up, wait_until_done, with_server }
 
 fn estate_with_blocks(name: Str) -> TestClient {
@@ -97,15 +96,22 @@ test "an estate has at most 100 unfinished backfills" with scenarios {
   })
 }
 
-test "an estate that leaves during a backfill leaves nothing behind" with scenarios {
+test "a backfill stops when its estate leaves" with scenarios {
   with_server(() => {
-    ann = estate_with_blocks("ann")
+    ann = sign_up("ann")
+    add_block(ann, "north", "Europe/Paris")
     set_disk_fault(:slow(100ms))
-    expect ask_for_backfill(ann, ["north", "south"], "2017-01-01", "2026-12-31").status() == 202
+    expect ask_for_backfill(ann, ["north"], "1970-01-01", "2026-12-31").status() == 202
+
+    // Each stored result names its zone.
+    at_first = count_writes_containing("Europe/Paris")
     wait(500ms)
-    expect not disk_store_rows("results").is_empty()
+    expect count_writes_containing("Europe/Paris") > at_first
+
     expect ann.delete("/me").status() == 204
+    wait(1s)
+    after_leaving = count_writes_containing("Europe/Paris")
     wait(10s)
-    for name in ["blocks", "results", "backfills"] { expect disk_store_rows(name).is_empty() }
+    expect count_writes_containing("Europe/Paris") == after_leaving
   })
 }

@@ -1,6 +1,5 @@
 import tasks
 import server/scenarios { TestClient, kill, start }
-import server/scenarios_disk { disk_store_rows }
 import ./clients {
   add_block, ask_for_backfill, backfill, logger_file, sign_up, steady, upload, wait_until_done,
   with_server,
@@ -54,13 +53,13 @@ test "a backfill stores each day, marked where it's estimated or incomplete" wit
   })
 }
 
-test "backfilling again stores identical rows, whatever the range, the order or the time"
+test "backfilling again gives an identical sheet, whatever the range, the order or the time"
     with scenarios {
   with_server(() => {
     ann = estate_with_readings()
     backfill(ann, ["north"], "2026-04-01", "2026-04-04")
-    first = disk_store_rows("results")
-    expect first.size == 4
+    first = ann.get("/days.csv?{four_days}").body
+    expect first.lines().size == 5
 
     kill()
     start([])
@@ -68,7 +67,7 @@ test "backfilling again stores identical rows, whatever the range, the order or 
         .status()
       == 200
     for day in reverse 1..5 { backfill(ann, ["north"], "2026-04-0{day}", "2026-04-0{day}") }
-    expect disk_store_rows("results") == first
+    expect ann.get("/days.csv?{four_days}").body == first
   })
 }
 

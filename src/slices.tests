@@ -74,3 +74,31 @@ test "a slice that was overtaken by new readings doesn't overwrite newer results
   expect save(edit state, ann(), "slow", overtaken).is_done()
   expect stored(state, 1).totals.frost_hours == 24
 }
+
+test "backfilling the same readings again stores identical rows, however it's split up" (
+  temperatures: List<Celsius?>,
+) {
+  var state = with_blocks(["north"], "Europe/Paris"), batch = readings.Batch()
+  for hour, temperature in temperatures.first_items(72) {
+    reading = Reading {
+      at: nth_date(0).start_of_day() + 1h * hour,
+      temperature: temperature else continue,
+    }
+
+    readings.add_to_batch(edit batch, "north", [reading])
+  }
+
+  readings.save(edit state, ann(), batch)
+  add_backfill(edit state, "whole", ["north"], 0, 3)
+  _ = step(edit state, "whole")
+  first = state.results.all().to_list()
+  expect first.size == 4
+
+  readings.save(edit state, ann(), batch)
+  for number in reverse 0..4 {
+    add_backfill(edit state, "{number}", ["north"], number, number)
+    _ = step(edit state, "{number}")
+  }
+
+  expect state.results.all().to_list() == first
+}

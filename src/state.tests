@@ -59,12 +59,14 @@ test "a removed estate's rows are deleted, and nobody else's are" {
   var state = State {}, tx = saved_state.fake_tx("ann", Moment.epoch())
   for estate in ["ann", "bo"] {
     add_block(edit state, estate, 0)
+    SliceJobs {}.add(edit tx, estate, NextSlice { estate, backfill: "0" })
     for kind in DiskTable.all {
       for number in 0..1_200 { add_row(edit state, kind, estate, number) }
     }
   }
 
   while state.remove_estate(edit tx, "ann") {}
+  expect SliceJobs {}.count_for(tx, "ann") == 0 and SliceJobs {}.count_for(tx, "bo") == 1
   expect state.blocks.size() == 1 and state.blocks.has(("bo", "0"))
   expect state.readings.size() == 1_200 and state.readings.count_under("bo") == 1_200
   expect state.results.size() == 1_200 and state.results.count_under("bo") == 1_200
