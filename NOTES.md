@@ -20,6 +20,8 @@
 5. Backfilling the same readings twice stores identical results.
 6. Another estate's ten-year backfill doesn't hold up my morning frost check.
 7. No other estate can see or change my blocks, readings or results.
+8. Any change to a block's settings or readings raises its revision, so that a slice of a backfill
+   that was worked out before the change can't overwrite newer results.
 
 ## Other rules
 - Temperatures are in Celsius, from -90 to 70, and dates are from 1970 to 2099.

@@ -32,6 +32,8 @@ pub fn worker_for(_operator: Operator, estate: Str) -> Viewer {
 
 pub fn Viewer.estate(self) -> Str { @reader.owner }
 
+pub fn Viewer.owns<T>(self, stored: Private<T>) -> Bool { stored.owner == @reader.owner }
+
 // Returns a row that was found under the viewer's own key.
 pub fn Viewer.open<T: Copy + Owned>(self, stored: Private<T>) -> T {
   claim stored.owner == @reader.owner

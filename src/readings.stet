@@ -3,7 +3,7 @@ import error
 import time
 import server/private_rows { Private }
 import ./access { Viewer }
-import ./state { DayOfReadings, DayKey, State }
+import ./state { DayOfReadings, DayKey, State, is_newer }
 import ./weather { Date, DateRange, Reading }
 
 // Readings that have just arrived, by block and UTC date, in the order that they were sent.
@@ -21,7 +21,10 @@ pub fn save(edit state: State, viewer: Viewer, batch: Batch) {
   for (block, date), arriving in batch {
     invariant every key: DayKey {
       identical(state.readings.row(key), (old state).readings.row(key))
-        or (key.0 == estate and state.readings.row(key) is some(row) and row.owner == estate)
+        or (key.0 == estate
+          and batch.has((key.1, key.2))
+          and state.readings.row(key) is some(row)
+          and row.owner == estate)
     }
 
     day = DayOfReadings.of(merged(on_date(state, viewer, block, date), arriving))
@@ -33,7 +36,18 @@ pub fn save(edit state: State, viewer: Viewer, batch: Batch) {
     state.readings.put((estate, block, date), Private(estate, day))
   }
 
-  for name in Set.of(batch.map((key, _) => key.0)) {
+  names = Set.of(batch.map((key, _) => key.0))
+  prove every key, _ in batch { names.has(key.0) }
+  for name in names {
+    invariant every key: (Text, Text) {
+      if key.0 == estate and names.has(key.1) and not _rest.has(key.1) {
+        is_newer(viewer, (old state).blocks.row(key), state.blocks.row(key))
+          and state.blocks.row(key)?.owner == estate
+      } else {
+        identical(state.blocks.row(key), (old state).blocks.row(key))
+      }
+    }
+
     var block = access.block(state, viewer, name)
     block.revision += 1
     state.blocks.put((estate, name), Private(estate, block))

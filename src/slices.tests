@@ -75,6 +75,21 @@ test "a slice that was overtaken by new readings doesn't overwrite newer results
   expect stored(state, 1).totals.frost_hours == 24
 }
 
+test "a slice that was overtaken by new settings doesn't overwrite newer results" {
+  var state = with_blocks(["east", "north"], "UTC")
+  add_readings(edit state, 15)
+
+  // The block that changes isn't the slice's first.
+  for id in ["slow", "quick"] { add_backfill(edit state, id, ["east", "north"], 1, 1) }
+  overtaken = next(state, ann(), "slow")
+
+  settings = Settings { zone: "UTC", thresholds: Thresholds { base: 12, cap: 30, frost: 0 } }
+  state.blocks.put(("ann", "north"), Private("ann", Block { settings, revision: 2 }))
+  _ = step(edit state, "quick")
+  expect save(edit state, ann(), "slow", overtaken).is_done()
+  expect stored(state, 1).totals.degree_days == 3
+}
+
 test "backfilling the same readings again stores identical rows, however it's split up" (
   temperatures: List<Celsius?>,
 ) {

@@ -6,6 +6,7 @@ import server/jobs
 import server/private_rows { Private }
 import server/saved_state { Tx }
 import server/store
+import ./access { Viewer }
 import ./totals { Totals }
 import ./weather { DateRange, Reading, Thresholds }
 
@@ -23,8 +24,8 @@ pub type BlockName = Text
 // What a block's days are worked out with. `zone` is a name that tzdata has.
 pub data Settings { zone: Text, thresholds: Thresholds }
 
-// Any change to a block's settings or readings has to raise its revision. That's how a backfill
-// knows that what it has just worked out is out of date.
+// `State.rules` has any change to a block's settings or readings raise its revision. That's how a
+// backfill knows that what it has just worked out is out of date.
 pub data Block { settings: Settings, revision: Int }
 
 // One a minute, in order of time.
@@ -101,6 +102,25 @@ pub State is saved_state.Stored {
     kept = tx.keeps_rule("an estate can change only its own rows", only_own_rows)
     proved require kept
 
+    // A block that was removed and added again could repeat a revision, so blocks only go together.
+    viewer = access.writer_for(tx)
+    revisions_rise = blocks.all_changes(before.blocks, (_, was, now) => {
+      if now is none { blocks.count_under(estate) == 0 } else { is_newer(viewer, was, now) }
+    })
+
+    kept_blocks = tx.keeps_rule("a change to a block raises its revision", revisions_rise)
+    proved require kept_blocks
+
+    // A removed estate's readings are deleted after its blocks.
+    readings_are_noted = readings.all_changes(before.readings, ((owner, name, _), _, row) => {
+      block = blocks.get((owner, name))
+      (block is none and row is none) or is_newer(viewer, before.blocks.get((owner, name)), block)
+    })
+
+    kept_readings =
+      tx.keeps_rule("a change to readings raises their block's revision", readings_are_noted)
+    proved require kept_readings
+
     tx.guard_rule(
       "an estate has at most 500 blocks",
       blocks.count_under(estate) <= max_blocks,
@@ -124,4 +144,13 @@ pub State is saved_state.Stored {
 // Whether a changed row is under the estate's key and, unless it was removed, is private to it.
 fn is_own<T>(estate: Str, key_owner: Str, row: Private<T>?) -> Bool {
   key_owner == estate and if row is some(saved) { saved.owner == estate } else { true }
+}
+
+// Whether a block has just been added, or has a higher revision than it had.
+pub fn is_newer(viewer: Viewer, was: Private<Block>?, now: Private<Block>?) -> Bool {
+  later = now else return false
+  earlier = was else return true
+  viewer.owns(earlier)
+    and viewer.owns(later)
+    and viewer.open(earlier).revision < viewer.open(later).revision
 }

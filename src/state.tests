@@ -3,25 +3,32 @@
 
 const settings = Settings { zone: "UTC", thresholds: Thresholds { base: 10, cap: 30, frost: 0 } }
 
-// Returns whether the rules let `estate` make this edit, starting from a State in which Ann has one
-// block.
-fn is_allowed(estate: Str, make_edit: fn(edit State)) -> Bool {
+const not_own = "an estate can change only its own rows"
+const block_not_noted = "a change to a block raises its revision"
+const readings_not_noted = "a change to readings raises their block's revision"
+
+// Returns the first rule that stops `estate` from making this edit, or "" if none does. It starts
+// from a State in which Ann has block 0, with readings for day 9.
+fn refusal(estate: Str, make_edit: fn(edit State)) -> Text {
   var before = State {}
   add_block(edit before, "ann", 0)
+  add_row(edit before, :readings, "ann", 9)
   var after = copy before, tx = saved_state.fake_tx(estate, Moment.epoch())
   make_edit(edit after)
   saved_state.run_rules(before, after, edit tx)
-  tx.broken_rule is none
+  (tx.broken_rule else return "").text()
 }
 
-fn add_block(edit state: State, estate: Str, number: Int) {
-  state.blocks.put((estate, "{number}"), Private(estate, Block { settings, revision: 0 }))
+fn add_block(edit state: State, estate: Str, number: Int, revision: Int = 0) {
+  state.blocks.put((estate, "{number}"), Private(estate, Block { settings, revision }))
 }
+
+fn nth_date(number: Int) -> time.Date { time.date(Moment.epoch() + 24h * number) }
 
 type DiskTable = readings | results | backfills
 
 fn add_row(edit state: State, kind: DiskTable, estate: Str, number: Int) {
-  date = time.date(Moment.epoch() + 24h * number)
+  date = nth_date(number)
   match kind {
     :readings => state.readings.put((estate, "0", date), Private<DayOfReadings>(estate, []))
     :results => {
@@ -37,22 +44,62 @@ fn add_row(edit state: State, kind: DiskTable, estate: Str, number: Int) {
 
 test "an estate can change only its own readings, results and backfills" {
   kind = each(DiskTable.all)
-  expect is_allowed("ann", state => add_row(edit state, kind, "ann", 0))
-  expect not is_allowed("bo", state => add_row(edit state, kind, "ann", 0))
+  expect refusal("ann", state => {
+    add_row(edit state, kind, "ann", 0)
+    add_block(edit state, "ann", 0, revision: 1)
+  }) == ""
+
+  expect refusal("bo", state => add_row(edit state, kind, "ann", 0)) == not_own
 }
 
 test "an estate can change only its own blocks" {
-  expect is_allowed("ann", state => state.blocks.remove(("ann", "0")))
-  expect not is_allowed("bo", state => state.blocks.remove(("ann", "0")))
-  expect not is_allowed("bo", state => add_block(edit state, "ann", 1))
+  expect refusal("ann", state => state.blocks.remove(("ann", "0"))) == ""
+  expect refusal("bo", state => state.blocks.remove(("ann", "0"))) == not_own
+  expect refusal("bo", state => add_block(edit state, "ann", 1)) == not_own
 
   anns = Private("ann", Block { settings, revision: 0 })
-  expect not is_allowed("bo", state => state.blocks.insert(("bo", "1"), anns))
+  expect refusal("bo", state => state.blocks.insert(("bo", "1"), anns)) == not_own
+}
+
+test "new settings need a higher revision" {
+  (revision, expected) = each((1, ""), (0, block_not_noted), (-1, block_not_noted))
+  moved = Block { settings: Settings { ..settings, zone: "Europe/Paris" }, revision }
+  expect refusal("ann", state => state.blocks.put(("ann", "0"), Private("ann", moved))) == expected
+}
+
+test "a block can't be removed by itself" {
+  expect refusal("ann", state => {
+    state.blocks.remove(("ann", "0"))
+    add_block(edit state, "ann", 1)
+  }) == block_not_noted
+}
+
+type ReadingsEdit = add | correct | remove
+
+test "a change to readings needs a higher revision of the same block" {
+  change = each(ReadingsEdit.all)
+  (raised_block, expected) = each((0, ""), (1, readings_not_noted))
+  key: DayKey = ("ann", "0", nth_date(9))
+  reading = Reading { at: nth_date(9).start_of_day(), temperature: 4 }
+  expect refusal("ann", state => {
+    match change {
+      :add => add_row(edit state, :readings, "ann", 0)
+      :correct => state.readings.put(key, Private<DayOfReadings>("ann", [reading]))
+      :remove => state.readings.remove(key)
+    }
+
+    add_block(edit state, "ann", raised_block, revision: 1)
+  }) == expected
+}
+
+test "readings can't be added without their block" {
+  expect refusal("bo", state => add_row(edit state, :readings, "bo", 0)) == readings_not_noted
 }
 
 test "an estate has at most 500 blocks" {
-  expect is_allowed("ann", state => for i in 1..500 { add_block(edit state, "ann", i) })
-  expect not is_allowed("ann", state => for i in 1..501 { add_block(edit state, "ann", i) })
+  expect refusal("ann", state => for i in 1..500 { add_block(edit state, "ann", i) }) == ""
+  expect refusal("ann", state => for i in 1..501 { add_block(edit state, "ann", i) })
+    == "An estate can have at most 500 blocks."
 }
 
 test "a removed estate's rows are deleted, and nobody else's are" {
@@ -65,7 +112,14 @@ test "a removed estate's rows are deleted, and nobody else's are" {
     }
   }
 
-  while state.remove_estate(edit tx, "ann") {}
+  // It takes several changes, and the rules have to let each through.
+  loop {
+    before = copy state
+    if not state.remove_estate(edit tx, "ann") { break }
+    saved_state.run_rules(before, state, edit tx)
+    expect tx.broken_rule is none
+  }
+
   expect SliceJobs {}.count_for(tx, "ann") == 0 and SliceJobs {}.count_for(tx, "bo") == 1
   expect state.blocks.size() == 1 and state.blocks.has(("bo", "0"))
   expect state.readings.size() == 1_200 and state.readings.count_under("bo") == 1_200
