@@ -4,6 +4,7 @@
 // restart. The job waits for a worker, and a free worker goes to the estate that has fewest
 // running. A backfill goes to the back of the line after each slice, so nobody waits for the whole
 // of it.
+import error
 import runtime
 import sha256
 import tasks
@@ -28,28 +29,29 @@ pub locked port Workers = work_queue.Queue<NextSlice, Slice>
 pub fn new_queue() -> work_queue.Queue<NextSlice, Slice> { work_queue.new(max_waiting, reserve: 0) }
 
 pub fn start(edit router: http.Router<Text>) {
-  database.background(edit router, operator => {
-    tasks.each_index(
-      worker_count,
-      _ => work_queue.worker(Workers, next => work_out(operator, next)),
-    )
-  })
+  database.background(edit router, operator => run_workers(next => work_out(operator, next)))
+  database.background(edit router, operator => run_jobs(operator))
+}
 
-  database.background(edit router, operator => {
-    options = jobs.Options {
-      give_up: :not_ever,
-      max_concurrent: max_waiting,
-      max_concurrent_per_owner: workers_per_estate,
-    }
+fn run_workers(work: concurrent fn(NextSlice) -> Slice fails error.Error) {
+  tasks.each_index(worker_count, _ => work_queue.worker(Workers, work))
+}
 
-    SliceJobs {}.run(
-      database,
-      :exact,
-      wait_for_worker,
-      (state, tx, next, slice) => save(edit state, edit tx, operator, next, slice),
-      options,
-    )
-  })
+// Hands each saved job to a worker, and saves the slice that comes back.
+fn run_jobs(operator: Operator) {
+  options = jobs.Options {
+    give_up: :not_ever,
+    max_concurrent: max_waiting,
+    max_concurrent_per_owner: workers_per_estate,
+  }
+
+  SliceJobs {}.run(
+    database,
+    :exact,
+    wait_for_worker,
+    (state, tx, next, slice) => save(edit state, edit tx, operator, next, slice),
+    options,
+  )
 }
 
 fn wait_for_worker(job: jobs.Job<NextSlice>) -> Slice {
