@@ -13,10 +13,27 @@ spec fn is_in_last_hour(at: Moment, local: Zone, date: Date, hour_count: Size) -
   local.to_local(at).date == date and at - local.start_of_day(date) >= 1h * (hour_count - 1)
 }
 
+// Whether an instant is in one of a local day's hours, counting from 0. The last hour has whatever
+// is left of the day.
+spec fn is_in_hour(at: Moment, local: Zone, date: Date, hour: Int, hour_count: Int) -> Bool {
+  since_midnight = (at - local.start_of_day(date)).seconds()
+  local.to_local(at).date == date
+    and 3600 * hour <= since_midnight
+    and (since_midnight < 3600 * (hour + 1) or hour == hour_count - 1)
+}
+
+// Whether `average` is the readings' mean, rounded down to a hundredth, or none if there are none.
+spec fn is_mean(average: Celsius?, readings: [Reading]) -> Bool {
+  temperature = average else return readings.is_empty()
+  total = readings.sum(reading => reading.temperature.units)
+  temperature.units * readings.size <= total < (temperature.units + 1) * readings.size
+}
+
 // Returns the totals for `date`. The readings may be in any order, and may include other days'.
 pub fn work_out(readings: [Reading], local: Zone, date: Date, thresholds: Thresholds) -> Totals
     uses nothing {
-  claim result.thresholds == thresholds
+  // Its figures are those of the day's hourly means, once their gaps have been filled.
+  claim result.are_for(hours.fill_gaps(hourly_means(readings, local, date)), thresholds)
 
   // Frost hours never exceed the time from this midnight to the next.
   claim if date.plus_days(1) is some(next) {
@@ -30,21 +47,42 @@ pub fn work_out(readings: [Reading], local: Zone, date: Date, thresholds: Thresh
         and readings.any(reading => is_in_last_hour(reading.at, local, date, result.hours)))
   }
 
+  totals.add_up(hours.fill_gaps(hourly_means(readings, local, date)), thresholds)
+}
+
+// Returns the temperature of each of the day's hours, or none for an hour that has no reading.
+fn hourly_means(readings: [Reading], local: Zone, date: Date) -> List<Celsius?> {
+  // There's one for each whole hour from this midnight to the next.
+  claim date.plus_days(1) is some(next)
+    and result.size == (local.start_of_day(next) - local.start_of_day(date)).seconds() / 3600
+
+  claim every hour in 0..result.size {
+    is_mean(
+      result[hour],
+      readings.filter(reading => is_in_hour(reading.at, local, date, hour, result.size)),
+    )
+  }
+
+  claim if result.size >= 2 {
+    (result[0] is not none) == readings.any(reading => is_in_first_hour(reading.at, local, date))
+      and (result[result.size - 1] is not none)
+        == readings.any(reading => is_in_last_hour(reading.at, local, date, result.size))
+  }
+
   own = readings.filter(reading => local.to_local(reading.at).date == date)
   start = local.start_of_day(date)
   end = local.start_of_day(date.plus_days(1) else panic("a Date is long before the year 9999"))
   hour_count = Size((end - start).seconds() / 3600)
-  measured = by_hour(own, start, hour_count)
-  prove if hour_count >= 2 {
-    (measured[0] is not none) == readings.any(reading => is_in_first_hour(reading.at, local, date))
+  prove every hour in 0..hour_count {
+    identical(
+      own.filter(reading => hour_of(reading.at, start, hour_count) == hour),
+      readings.filter(reading => is_in_hour(reading.at, local, date, hour, hour_count)),
+    )
+  } by {
+    same_hour(readings, local, date, hour, hour_count)
   }
 
-  prove if hour_count >= 2 {
-    (measured[hour_count - 1] is not none)
-      == readings.any(reading => is_in_last_hour(reading.at, local, date, hour_count))
-  }
-
-  totals.add_up(hours.fill_gaps(measured), thresholds)
+  by_hour(own, start, hour_count)
 }
 
 // Which of its day's hours an instant is in. Where clocks move by half an hour, the last hour also
@@ -53,12 +91,18 @@ fn hour_of(at: Moment, start: Moment, hour_count: Size) -> Int {
   min((at - start).seconds() / 3600, hour_count - 1)
 }
 
-// Returns each hour's temperature, or none for an hour that has no reading.
 fn by_hour(readings: [Reading], start: Moment, hour_count: Size) -> List<Celsius?> {
   claim result.size == hour_count
   claim every hour in 0..hour_count {
     (result[hour] is not none)
       == readings.any(reading => hour_of(reading.at, start, hour_count) == hour)
+  }
+
+  claim every hour in 0..hour_count {
+    is_mean(
+      result[hour],
+      readings.filter(reading => hour_of(reading.at, start, hour_count) == hour),
+    )
   }
 
   List.filled_by(hour_count, hour => {
@@ -69,9 +113,28 @@ fn by_hour(readings: [Reading], start: Moment, hour_count: Size) -> List<Celsius
 // This rounds down, so that it's below a frost threshold exactly when the true mean is.
 fn mean(readings: [Reading]) -> Celsius? {
   claim (result is none) == readings.is_empty()
+  claim is_mean(result, readings)
 
   if readings.is_empty() { return none }
   Celsius.units(readings.sum(reading => reading.temperature.units).floor_div(readings.size))
+}
+
+proof fn same_hour(readings: [Reading], local: Zone, date: Date, hour: Int, hour_count: Size) {
+  require 0 <= hour < hour_count
+
+  claim identical(
+    readings
+      .filter(reading => local.to_local(reading.at).date == date)
+      .filter(reading => hour_of(reading.at, local.start_of_day(date), hour_count) == hour),
+    readings.filter(reading => is_in_hour(reading.at, local, date, hour, hour_count)),
+  )
+
+  if readings.last() is some(last) {
+    prove is_in_hour(last.at, local, date, hour, hour_count)
+      == (local.to_local(last.at).date == date
+        and hour_of(last.at, local.start_of_day(date), hour_count) == hour)
+    same_hour(readings[..readings.size - 1], local, date, hour, hour_count)
+  }
 }
 
 // No reading from another day can change anything about this one, so no estimate draws on two days.

@@ -50,6 +50,18 @@ fn Row.new(block: Str, date: time.Date, day: DayResult) -> Row {
   claim if result.frost_hours is some(frost) { frost <= result.hours }
   claim (result.status is :incomplete) == (result.degree_days is none)
 
+  // It's shown the figures that were stored, with the settings that they came from.
+  spec stored = day.totals
+  claim result.block == block and result.date == date and result.status == stored.status()
+  claim result.degree_days == stored.degree_days
+  claim result.frost_hours == stored.known_frost_hours()
+  claim (result.hours, result.estimated_hours, result.missing_hours)
+    == (stored.hours, stored.estimated_hours, stored.missing_hours)
+
+  claim result.zone == day.zone
+  claim (result.base_c, result.cap_c, result.frost_c)
+    == (stored.thresholds.base, stored.thresholds.cap, stored.thresholds.frost)
+
   Row {
     block,
     date,

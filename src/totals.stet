@@ -42,7 +42,50 @@ pub fn Totals.status(self) -> Status {
 
 // Returns none if every hour is missing, so that a dead logger isn't taken for a mild night.
 pub fn Totals.known_frost_hours(self) -> Size? {
+  claim (result is none) == (0 < @hours == @missing_hours)
+  claim if result is some(frost) { frost == @frost_hours }
+
   if @missing_hours > 0 and @missing_hours == @hours { none } else { @frost_hours }
+}
+
+// These say what a day's figures are, for claims. They share no code with what they check.
+spec fn exact_warmth(hour: Hour, thresholds: Thresholds) -> Int {
+  match hour {
+    :measured(t) | :estimated(t) => max(min(t, thresholds.cap).units - thresholds.base.units, 0)
+    :missing => 0
+  }
+}
+
+spec fn is_frost_hour(hour: Hour, thresholds: Thresholds) -> Bool {
+  match hour {
+    :measured(t) | :estimated(t) => t < thresholds.frost
+    :missing => false
+  }
+}
+
+// Whether `average` is `total / count` to the nearest whole number, or the even one in a tie.
+spec fn is_nearest(average: Int, total: Int, count: Int) -> Bool {
+  twice_the_error = 2 * (average * count - total)
+  -count <= twice_the_error <= count and (-count < twice_the_error < count or average % 2 == 0)
+}
+
+spec fn is_average_warmth(average: DegreeDays, hours: [Hour], thresholds: Thresholds) -> Bool {
+  if hours.is_empty() { return average == 0 }
+  is_nearest(average.units, hours.sum(hour => exact_warmth(hour, thresholds)), hours.size)
+}
+
+// Whether every one of these figures is right for these hours.
+pub spec fn Totals.are_for(self, hours: [Hour], thresholds: Thresholds) -> Bool {
+  @thresholds == thresholds
+    and @hours == hours.size
+    and @estimated_hours == hours.count(hour => hour is :estimated(_))
+    and @missing_hours == hours.count(hour => hour is :missing)
+    and @frost_hours == hours.count(hour => is_frost_hour(hour, thresholds))
+    and if @degree_days is some(average) {
+      @missing_hours == 0 and is_average_warmth(average, hours, thresholds)
+    } else {
+      @missing_hours > 0
+    }
 }
 
 // How far an hour is above the base, up to the cap, in hundredths of a degree.
@@ -55,15 +98,25 @@ fn warmth(hour: Hour, thresholds: Thresholds) -> Int {
 // than any other.
 fn degree_days(hours: [Hour], thresholds: Thresholds) -> DegreeDays {
   claim 0 <= result.units <= thresholds.cap.units - thresholds.base.units
+  claim is_average_warmth(result, hours, thresholds)
 
   if hours.is_empty() { return 0 }  // A zone that crosses the date line may skip a whole day.
   DegreeDays.units(hours.sum(hour => warmth(hour, thresholds))).div(hours.size, :half_even)
 }
 
 pub fn add_up(hours: [Hour], thresholds: Thresholds) -> Totals {
-  claim result.thresholds == thresholds and result.hours == hours.size
+  claim result.are_for(hours, thresholds)
   claim (result.status() is :incomplete) == hours.any(hour => hour is :missing)
   claim (result.status() is :measured) == hours.all(hour => hour is :measured(_))
+
+  // No frost is overlooked, and a day that stayed cold doesn't seem to ripen anything.
+  claim if hours.any(hour => is_frost_hour(hour, thresholds)) {
+    result.known_frost_hours() is some(frost) and frost > 0
+  }
+
+  claim if hours.all(hour => hour is :measured(t) and t <= thresholds.base) {
+    result.degree_days == 0
+  }
 
   missing_hours = hours.count(hour => hour is :missing)
   Totals {
