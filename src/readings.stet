@@ -86,12 +86,76 @@ fn on_date(state: State, viewer: Viewer, block: Str, date: time.Date) -> List<Re
   viewer.open(state.readings.get((viewer.estate(), block, date)) else return [])
 }
 
+// The last of these readings that's of this instant.
+spec fn latest_at(readings: [Reading], at: Moment) -> Reading? {
+  claim if result is some(found) { found.at == at and readings.has(found) }
+  claim (result is none) == readings.all(reading => reading.at != at)
+
+  last = try readings.last()
+  if last.at == at { last } else { latest_at(readings[..readings.size - 1], at) }
+}
+
+// Whether `row` has the last reading that was sent for each instant and no others, in time order.
+spec fn is_row_for(row: [Reading], sent: [Reading]) -> Bool {
+  row.strictly_sorted((a, b) => a.at < b.at)
+    and every reading: Reading { row.has(reading) == (latest_at(sent, reading.at) == reading) }
+}
+
 // A later reading replaces an earlier one of the same instant, so a file can safely be sent again.
 fn merged(stored: [Reading], arriving: [Reading]) -> List<Reading> {
+  claim is_row_for(result, stored + arriving)
+
   var latest = Map<Moment, Reading>()
-  for reading in stored { latest[reading.at] = reading }
-  for reading in arriving { latest[reading.at] = reading }
+  for done, reading in stored {
+    invariant every at: Moment { latest.get(at) == latest_at(stored[..done], at) }
+
+    latest[reading.at] = reading
+  }
+
+  for done, reading in arriving {
+    invariant every at: Moment { latest.get(at) == latest_at(stored + arriving[..done], at) }
+
+    latest[reading.at] = reading
+  }
+
   latest.values().sorted_by(reading => reading.at)
+}
+
+// So however a day's readings are split into batches, its row is the row for all of them.
+pub proof fn batches_add_up(stored: [Reading], sent: [Reading], arriving: [Reading]) {
+  require is_row_for(stored, sent)
+
+  claim is_row_for(merged(stored, arriving), sent + arriving)
+
+  prove every at: Moment { latest_at(stored, at) == latest_at(sent, at) }
+  prove every at: Moment {
+    latest_at(stored + arriving, at) == latest_at(sent + arriving, at)
+  } by {
+    latest_of_both(stored, arriving, at)
+    latest_of_both(sent, arriving, at)
+  }
+}
+
+proof fn latest_of_both(earlier: [Reading], later: [Reading], at: Moment) {
+  claim latest_at(earlier + later, at) == (latest_at(later, at) else latest_at(earlier, at))
+
+  if not later.is_empty() { latest_of_both(earlier, later[..later.size - 1], at) }
+}
+
+// The same readings make the same row, in whatever order and however often they were sent. Only a
+// correction, which is a second temperature for one instant, makes the order matter.
+pub proof fn arrival_is_ignored(a: [Reading], sent_a: [Reading], b: [Reading], sent_b: [Reading]) {
+  require is_row_for(a, sent_a), is_row_for(b, sent_b)
+  require every reading: Reading { sent_a.has(reading) == sent_b.has(reading) }
+  require every one in sent_a {
+    every other in sent_a { one.at != other.at or one == other }
+  }
+
+  claim a == b
+
+  prove every at: Moment { latest_at(sent_a, at) == latest_at(sent_b, at) }
+
+  same_members_sorted(a, b, (x, y) => x.at < y.at)
 }
 
 test "merging keeps one reading for each instant, which is the last to arrive" (
