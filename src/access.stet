@@ -34,6 +34,11 @@ pub fn Viewer.estate(self) -> Str { @reader.owner }
 
 pub fn Viewer.owns<T>(self, stored: Private<T>) -> Bool { stored.owner == @reader.owner }
 
+// What a claim knows of a row that may be missing, or someone else's.
+pub spec fn Viewer.sees<T: Copy + Owned>(self, stored: Private<T>?) -> T? {
+  (try stored).read(@reader)
+}
+
 // Returns a row that was found under the viewer's own key.
 pub fn Viewer.open<T: Copy + Owned>(self, stored: Private<T>) -> T {
   claim stored.owner == @reader.owner

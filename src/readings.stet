@@ -9,22 +9,60 @@ import ./weather { Date, DateRange, Reading }
 // Readings that have just arrived, by block and UTC date, in the order that they were sent.
 pub type Batch = Map<(Text, time.Date), List<Reading>>
 
+spec fn listed(batch: Batch, key: (Text, time.Date)) -> [Reading] { batch.get(key) else [] }
+
 pub fn add_to_batch(edit batch: Batch, block: Str, readings: [Reading]) {
-  for reading in readings {
+  // Each reading goes under its own block and date, after those that were sent before it.
+  claim every key: (Text, time.Date) {
+    listed(batch, key)
+      == listed(old batch, key)
+        + readings.filter(reading => key.0 == block and key.1 == time.date(reading.at))
+  }
+
+  for done, reading in readings {
+    invariant every key: (Text, time.Date) {
+      listed(batch, key)
+        == listed(old batch, key)
+          + readings[..done].filter(it => key.0 == block and key.1 == time.date(it.at))
+    }
+
     batch.get_or_insert((block, time.date(reading.at)), []).push(reading)
   }
 }
 
+// The readings that one of the viewer's blocks has for a UTC date.
+spec fn stored_on(state: State, viewer: Viewer, block: Str, date: time.Date) -> [Reading] {
+  viewer.sees(state.readings.row((viewer.estate(), block, date))) else []
+}
+
 // Call this in a change, since it may fail after it has saved part of the batch.
 pub fn save(edit state: State, viewer: Viewer, batch: Batch) {
+  // The batch's readings are merged into their own days, and no other day changes.
+  claim if succeeds {
+    every key: DayKey {
+      if key.0 == viewer.estate() and batch.has((key.1, key.2)) {
+        is_row_for(
+          stored_on(state, viewer, key.1, key.2),
+          stored_on(old state, viewer, key.1, key.2) + listed(batch, (key.1, key.2)),
+        )
+      } else {
+        identical(state.readings.row(key), (old state).readings.row(key))
+      }
+    }
+  }
+
   estate = viewer.estate()
   for (block, date), arriving in batch {
     invariant every key: DayKey {
-      identical(state.readings.row(key), (old state).readings.row(key))
-        or (key.0 == estate
-          and batch.has((key.1, key.2))
-          and state.readings.row(key) is some(row)
-          and row.owner == estate)
+      if key.0 == estate and batch.has((key.1, key.2)) and not _rest.has((key.1, key.2)) {
+        state.readings.row(key)?.owner == estate
+          and is_row_for(
+            stored_on(state, viewer, key.1, key.2),
+            stored_on(old state, viewer, key.1, key.2) + listed(batch, (key.1, key.2)),
+          )
+      } else {
+        identical(state.readings.row(key), (old state).readings.row(key))
+      }
     }
 
     day = DayOfReadings.of(merged(on_date(state, viewer, block, date), arriving))
@@ -83,6 +121,8 @@ fn shifted(date: Date, days: Int) -> time.Date {
 }
 
 fn on_date(state: State, viewer: Viewer, block: Str, date: time.Date) -> List<Reading> {
+  claim result == stored_on(state, viewer, block, date)
+
   viewer.open(state.readings.get((viewer.estate(), block, date)) else return [])
 }
 
@@ -122,10 +162,15 @@ fn merged(stored: [Reading], arriving: [Reading]) -> List<Reading> {
 }
 
 // So however a day's readings are split into batches, its row is the row for all of them.
-pub proof fn batches_add_up(stored: [Reading], sent: [Reading], arriving: [Reading]) {
-  require is_row_for(stored, sent)
+pub proof fn batches_add_up(
+  sent: [Reading],
+  stored: [Reading],
+  arriving: [Reading],
+  saved: [Reading],
+) {
+  require is_row_for(stored, sent), is_row_for(saved, stored + arriving)
 
-  claim is_row_for(merged(stored, arriving), sent + arriving)
+  claim is_row_for(saved, sent + arriving)
 
   prove every at: Moment { latest_at(stored, at) == latest_at(sent, at) }
   prove every at: Moment {
