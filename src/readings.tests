@@ -1,0 +1,54 @@
+import tzdata
+import server/saved_state
+import ./weather { Celsius }
+
+fn viewer(estate: Str) -> Viewer {
+  access.writer_for(saved_state.fake_tx(estate, Moment.epoch()))
+}
+
+fn nth_date(number: Int) -> time.Date { time.date(Moment.epoch() + 24h * number) }
+
+// The names are each other's prefixes, and the days cross the start of 1970, a year or a month.
+test "the readings near some dates are all of that block's, and no other's" (
+  gaps: List<u8>,
+  length: u8,
+) {
+  first = each(0, 363, 20_026)
+  var state = State {}, row_number = 0
+  for estate in ["an", "ann", "anna"] {
+    for block in ["n", "no", "no-2"] {
+      for day in first - 3..first + 9 {
+        row_number += 1
+        if gaps.any(gap => gap % 12 == row_number % 12) and block == "no" { continue }
+        reading = Reading {
+          at: nth_date(day).start_of_day(),
+          temperature: Celsius.units(row_number),
+        }
+
+        state.readings.put((estate, block, nth_date(day)), Private<DayOfReadings>(estate, [
+          reading,
+        ]))
+      }
+    }
+  }
+
+  last = first + length % 6
+  nearby = near(state, viewer("ann"), "no", DateRange { from: nth_date(first), to: nth_date(last) })
+  for day in first..=last {
+    expect nearby.around(nth_date(day))
+      == [day - 1, day, day + 1].flat_map(it => on_date(state, viewer("ann"), "no", nth_date(it)))
+  }
+}
+
+// `three_dates_suffice` relies on this, and the type of a zone doesn't promise it.
+test "no zone is ever a whole day away from UTC" {
+  end = time.parse("2100-01-02T00:00:00Z") else panic("that's a timestamp")
+  for name in tzdata.names() {
+    local = tzdata.load(name) else panic("it's listed")
+    var at = Moment.epoch()
+    while at < end {
+      expect local.offset_at(at).seconds.abs() < 24 * 3600
+      at = local.next_change(at) else break
+    }
+  }
+}
