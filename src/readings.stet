@@ -96,9 +96,13 @@ pub fn save(edit state: State, viewer: Viewer, batch: Batch) {
 }
 
 // One block's readings for some dates, by UTC date.
-pub type Nearby { by_date: Map<time.Date, List<Reading>> }
+pub type Nearby { by_date: Map<time.Date, DayOfReadings> }
 
-spec fn Nearby.on(self, date: time.Date) -> [Reading] { @by_date.get(date) else [] }
+spec fn Nearby.on(self, date: time.Date) -> [Reading] {
+  claim result.size <= 1_440
+
+  @by_date.get(date) else []
+}
 
 // What one of the viewer's blocks has for the UTC dates on each side of `date`, and for that date.
 pub spec fn stored_around(state: State, viewer: Viewer, block: Str, date: Date) -> [Reading] {
@@ -110,6 +114,8 @@ pub spec fn stored_around(state: State, viewer: Viewer, block: Str, date: Date) 
 }
 
 pub spec fn Nearby.held_around(self, date: Date) -> [Reading] {
+  claim result.size <= 3 * 1_440
+
   @on(shifted(date, -1)) + @on(date) + @on(shifted(date, 1))
 }
 
@@ -135,7 +141,7 @@ pub fn near(state: State, viewer: Viewer, block: Str, dates: DateRange) -> Nearb
   rows = state.readings.all()
     .from((estate, block, shifted(dates.from, -1)))
     .through((estate, block, shifted(dates.to, 1)))
-  var by_date = Map<time.Date, List<Reading>>()
+  var by_date = Map<time.Date, DayOfReadings>()
   for row in rows { by_date[row.key().2] = viewer.open(row.value()) }
   Nearby { by_date }
 }

@@ -6,8 +6,8 @@ import server/private_rows { Private }
 import ./access { Viewer }
 import ./days
 import ./readings
-import ./state { Backfill, DayResult, DayKey, State }
-import ./weather { Date, DateRange }
+import ./state { Backfill, DayResult, DayKey, Settings, State }
+import ./weather { Date, DateRange, Reading }
 
 // This bounds how long one estate holds a worker, or the store.
 const days_per_slice = 100
@@ -17,12 +17,77 @@ data WorkedDay { block: Text, date: Date, result: DayResult }
 // `revisions` says what each block's revision was when its days were worked out.
 pub type Slice { days: List<WorkedDay> = [], revisions: List<(Text, Int)> = [] }
 
+// A result depends on nothing else, such as which backfill made it, or when.
+spec fn is_result_for(day: DayResult, settings: Settings, date: Date, nearby: [Reading]) -> Bool {
+  day.zone == settings.zone
+    and nearby.size <= 3 * 1_440
+    and tzdata.load(settings.zone) returns _
+    and tzdata.load(settings.zone) is some(local)
+    and days.work_out(nearby, local, date, settings.thresholds) returns _
+    and day.totals == days.work_out(nearby, local, date, settings.thresholds)
+}
+
+// Whether this is the result of its block's settings and readings, as they are in `state`.
+spec fn WorkedDay.is_right(self, state: State, viewer: Viewer) -> Bool {
+  viewer.sees(state.blocks.row((viewer.estate(), @block))) is some(block)
+    and is_result_for(
+      @result,
+      block.settings,
+      @date,
+      readings.stored_around(state, viewer, @block, @date),
+    )
+}
+
+// Whether this is the day at `position` in a backfill, counting from 0.
+spec fn WorkedDay.is_at(self, backfill: Backfill, position: Int) -> Bool {
+  backfill.blocks.get(position / backfill.dates.size()) == @block
+    and time.days_between(backfill.dates.from, @date) == position % backfill.dates.size()
+}
+
+// Whether these are the backfill's next hundred days, or all that it has left.
+spec fn Slice.comes_next(self, backfill: Backfill) -> Bool {
+  @days.size == (backfill.day_count() - backfill.days_done).clamp(0, 100)
+    and every index, day in @days { day.is_at(backfill, backfill.days_done + index) }
+}
+
+// Whether each day is right for `state`, and the slice has its block's revision there.
+spec fn Slice.is_fresh(self, state: State, viewer: Viewer) -> Bool {
+  (every day in @days { day.is_right(state, viewer) }) and every day in @days {
+    viewer.sees(state.blocks.row((viewer.estate(), day.block))) is some(block)
+      and @revisions.has((day.block, block.revision))
+  }
+}
+
 // Works out the days that come next. A backfill goes through each block's dates in turn.
 pub fn next(state: State, viewer: Viewer, id: Str) -> Slice {
+  claim if succeeds {
+    viewer.sees(state.backfills.row((viewer.estate(), id))) is some(backfill)
+      and result.comes_next(backfill)
+  }
+
+  claim if succeeds and every readings.near(_, _, block, range) returned nearby {
+    nearby.is_exact(state, viewer, block, range)
+  } {
+    result.is_fresh(state, viewer)
+  }
+
   backfill = access.backfill(state, viewer, id)
   end = min(backfill.days_done + days_per_slice, backfill.day_count())
   var slice = Slice {}, at = backfill.days_done
   while at < end {
+    invariant at == backfill.days_done + slice.days.size and at <= max(end, backfill.days_done)
+    invariant every index, day in slice.days { day.is_at(backfill, backfill.days_done + index) }
+    invariant every day in slice.days {
+      viewer.sees(state.blocks.row((viewer.estate(), day.block))) is some(block)
+        and slice.revisions.has((day.block, block.revision))
+    }
+
+    invariant if every readings.near(_, _, block, range) returned nearby {
+      nearby.is_exact(state, viewer, block, range)
+    } {
+      every day in slice.days { day.is_right(state, viewer) }
+    }
+
     (block_index, day_index) = (at / backfill.dates.size(), at % backfill.dates.size())
     count = min(end - at, backfill.dates.size() - day_index)
     dates = DateRange {
@@ -31,6 +96,17 @@ pub fn next(state: State, viewer: Viewer, id: Str) -> Slice {
     }
 
     slice.add_days(state, viewer, backfill.blocks[block_index], dates)
+
+    // These days don't run past the end of their block's dates.
+    prove every position in at..at + count {
+      position / backfill.dates.size() == block_index
+        and position % backfill.dates.size() == day_index + position - at
+    }
+
+    prove every position in at..at + count {
+      slice.days[position - backfill.days_done].is_at(backfill, position)
+    }
+
     at += count
   }
 
@@ -38,12 +114,40 @@ pub fn next(state: State, viewer: Viewer, id: Str) -> Slice {
 }
 
 fn Slice.add_days(edit self, state: State, viewer: Viewer, name: Str, dates: DateRange) {
+  claim if succeeds {
+    viewer.sees(state.blocks.row((viewer.estate(), name))) is some(block)
+      and @revisions == old @revisions + [(name, block.revision)]
+  }
+
+  claim if succeeds {
+    @days.size == old @days.size + dates.size()
+      and @days[..old @days.size] == old @days
+      and every index in 0..dates.size() {
+        day = @days[old @days.size + index]
+        day.block == name and day.date == dates.nth(index)
+      }
+  }
+
+  claim if succeeds and every readings.near(_, _, block, range) returned nearby {
+    nearby.is_exact(state, viewer, block, range)
+  } {
+    every index in old @days.size..@days.size { @days[index].is_right(state, viewer) }
+  }
+
   block = access.block(state, viewer, name)
   local =
     tzdata.load(block.settings.zone) else panic("a block's zone was checked when it was saved")
   @revisions.push((name, block.revision))
   nearby = readings.near(state, viewer, name, dates)
   for index in 0..dates.size() {
+    invariant @days.size == old @days.size + index and @days[..old @days.size] == old @days
+    invariant every done in 0..index {
+      day = @days[old @days.size + done]
+      day.block == name
+        and day.date == dates.nth(done)
+        and is_result_for(day.result, block.settings, day.date, nearby.held_around(day.date))
+    }
+
     date = dates.nth(index)
     totals = days.work_out(nearby.around(date), local, date, block.settings.thresholds)
     @days.push(WorkedDay {

@@ -23,5 +23,7 @@ pub fn DateRange.size(self) -> Int { time.days_between(@from, @to) + 1 }
 pub fn DateRange.nth(self, index: Int) -> Date {
   require 0 <= index < @size()
 
+  claim time.days_between(@from, result) == index
+
   @from.plus_days(index) else panic("it's between two dates")
 }
