@@ -1,7 +1,7 @@
 // Tests of every route at once. They find new routes by themselves.
 import server/access_test { Customer }
 import server/request_search
-import server/scenarios { anonymous, day, wait }
+import server/scenarios { Reply, TestClient, anonymous, day, wait }
 import server/two_worlds
 import ./clients {
   add_block, ask_for_backfill, backfill, log_in, logger_file, sign_up, steady, upload, with_server,
@@ -31,9 +31,22 @@ test "no sequence of requests breaks a rule" (seed: request_search.Seed) with sc
   request_search.run(with_server, seed, set_up_estate)
 }
 
-// This runs in two worlds, and Ann adds her block in only one. It fails if Bo or a guest is sent
-// anything different. It tries each of the scene's words in each input of a query, so it needs a
-// small scene.
+fn read_days(client: TestClient, block: Str) {
+  for path in ["/days", "/days.csv"] {
+    _ = client.get("{path}?from=2026-04-01&to=2026-04-01&block={block}")
+  }
+}
+
+fn upload_and_backfill(client: TestClient, block: Str, temperatures: [Int?]) -> Reply {
+  _ = upload(client, [(block, logger_file("2026-04-01T00:00:00Z", temperatures))])
+  asked = ask_for_backfill(client, [block], "2026-04-01", "2026-04-01")
+  wait(1s)
+  asked
+}
+
+// These two run in two worlds, and Ann has her secret in only one. They fail if Bo or a guest is
+// sent anything different. They try the scene's words in every combination of a query's inputs, so
+// one scene with both secrets would be too large.
 test "nobody else can tell that Ann has a block" with scenarios {
   set_time_limit(5m)
   two_worlds.run(with_server, worlds => {
@@ -45,11 +58,35 @@ test "nobody else can tell that Ann has a block" with scenarios {
     )
 
     for outsider in [bo, anonymous()] {
-      _ = upload(outsider, [("hidden", logger_file("2026-04-01T00:00:00Z", [12]))])
-      _ = ask_for_backfill(outsider, ["hidden"], "2026-04-01", "2026-04-01")
-      for path in ["/days", "/days.csv"] {
-        _ = outsider.get("{path}?from=2026-04-01&to=2026-04-01&block=hidden")
-      }
+      _ = upload_and_backfill(outsider, "hidden", [12])
+      read_days(outsider, "hidden")
+    }
+
+    // The name is still free for Bo, and then his requests work.
+    add_block(bo, "hidden")
+    expect upload_and_backfill(bo, "hidden", [12]).status() == 202
+    read_days(bo, "hidden")
+  })
+}
+
+test "nobody else can tell that Ann has readings, results or backfills" with scenarios {
+  set_time_limit(5m)
+  two_worlds.run(with_server, worlds => {
+    (ann, bo) = (sign_up("ann"), sign_up("bo"))
+
+    // Their blocks have one name, so that each of Bo's requests has something of Ann's to find.
+    for estate in [ann, bo] { add_block(estate, "north") }
+    asked = worlds.secretly(owner: ann, outsiders: [bo, anonymous()], () => {
+      reply = upload_and_backfill(ann, "north", steady(24, -3))
+      expect ann.get("/days?from=2026-04-01&to=2026-04-01").int_at("days.0.frost_hours") == 24
+      reply
+    })
+
+    for outsider in [bo, anonymous()] {
+      _ = outsider.get("/backfills/{asked.text_at("id")}")
+      read_days(outsider, "north")
+      _ = upload_and_backfill(outsider, "north", [12])
+      read_days(outsider, "north")
     }
   })
 }
