@@ -1,4 +1,5 @@
 // The routes that ask for a backfill, and show how far it has got.
+import codec
 import error
 import json { Json }
 import server/http { Accepted, Reply, Request, Response, SignedIn }
@@ -47,6 +48,9 @@ data Wanted is Json { blocks: BlockNames, from: Date, to: Date }
 
 fn create(caller: SignedIn<Text>, request: Request, wanted: Wanted) -> Response {
   dates = inputs.date_range(wanted.from, wanted.to)
+
+  // `tx.new_id()` has a counter in it, which would show how busy other estates are.
+  id = codec.hex(Random.bytes(16))
   database.write(request, caller, (state, tx) => {
     estate = tx.user_id
     backfill = Backfill {
@@ -62,7 +66,6 @@ fn create(caller: SignedIn<Text>, request: Request, wanted: Wanted) -> Response 
       )
     }
 
-    id = tx.new_id()
     state.backfills.insert((estate, id), Private(estate, backfill))
     SliceJobs {}.add(edit tx, estate, NextSlice { estate, backfill: id })
     Accepted(BackfillReply(id, backfill)).respond()

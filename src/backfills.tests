@@ -86,13 +86,29 @@ test "a backfill goes on from where it was after a crash" with scenarios {
 
 test "an estate has at most 100 unfinished backfills" with scenarios {
   with_server(() => {
-    ann = estate_with_blocks("ann")
+    (ann, bo) = (estate_with_blocks("ann"), estate_with_blocks("bo"))
     set_disk_fault(:slow(100ms))
     statuses = tasks.map_index(
       101,
       _ => ask_for_backfill(ann, ["north"], "2017-01-01", "2026-12-31").status(),
     )
     expect statuses.count(it => it == 202) == 100 and statuses.has(429)
+
+    // Ann's don't count against anyone else.
+    expect ask_for_backfill(bo, ["north"], "2017-01-01", "2026-12-31").status() == 202
+  })
+}
+
+test "a backfill's id doesn't show how many others were asked for at that moment" with scenarios {
+  with_server(() => {
+    ann = estate_with_blocks("ann")
+    ids = tasks.map_index(
+      8,
+      _ => ask_for_backfill(ann, ["north"], "2026-04-01", "2026-04-01").text_at("id"),
+    )
+
+    // Ids made of a time and a counter would begin alike.
+    expect Set.of(ids.map(id => copy id.first_bytes(10))).size == 8
   })
 }
 
