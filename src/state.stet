@@ -10,9 +10,10 @@ import ./access { Viewer }
 import ./totals { Totals }
 import ./weather { DateRange, Reading, Thresholds }
 
-const max_blocks = 500
-const max_days_of_readings = 5_000_000
-const max_backfills = 1_000_000
+// How much one estate may store.
+data Quota { blocks: Int, days_of_readings: Int, backfills: Int }
+
+const estate_quota = Quota { blocks: 500, days_of_readings: 5_000_000, backfills: 1_000_000 }
 
 const name_bytes = ascii_set("abcdefghijklmnopqrstuvwxyz0123456789-_")
 
@@ -121,24 +122,29 @@ pub State is saved_state.Stored {
       tx.keeps_rule("a change to readings raises their block's revision", readings_are_noted)
     proved require kept_readings
 
-    tx.guard_rule(
-      "an estate has at most 500 blocks",
-      blocks.count_under(estate) <= max_blocks,
-      message: "An estate can have at most 500 blocks.",
-    )
-
-    tx.guard_rule(
-      "an estate has at most 5,000,000 days of readings",
-      readings.count_under(estate) <= max_days_of_readings,
-      message: "An estate can have at most 5,000,000 days of readings, over all its blocks.",
-    )
-
-    tx.guard_rule(
-      "an estate has at most 1,000,000 backfills",
-      backfills.count_under(estate) <= max_backfills,
-      message: "An estate can ask for at most 1,000,000 backfills.",
-    )
+    after.guard_quota(edit tx, estate_quota)
   }
+}
+
+// The quota is a parameter so that a test can reach a small one.
+fn State.guard_quota(self, edit tx: Tx, quota: Quota) {
+  tx.guard_rule(
+    "an estate has at most 500 blocks",
+    @blocks.count_under(tx.user_id) <= quota.blocks,
+    message: "An estate can have at most 500 blocks.",
+  )
+
+  tx.guard_rule(
+    "an estate has at most 5,000,000 days of readings",
+    @readings.count_under(tx.user_id) <= quota.days_of_readings,
+    message: "An estate can have at most 5,000,000 days of readings, over all its blocks.",
+  )
+
+  tx.guard_rule(
+    "an estate has at most 1,000,000 backfills",
+    @backfills.count_under(tx.user_id) <= quota.backfills,
+    message: "An estate can ask for at most 1,000,000 backfills.",
+  )
 }
 
 // Whether a changed row is under the estate's key and, unless it was removed, is private to it.

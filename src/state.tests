@@ -102,6 +102,44 @@ test "an estate has at most 500 blocks" {
     == "An estate can have at most 500 blocks."
 }
 
+expect estate_quota == Quota { blocks: 500, days_of_readings: 5_000_000, backfills: 1_000_000 }
+
+fn quota_refusal(state: State, estate: Str) -> Text {
+  var tx = saved_state.fake_tx(estate, Moment.epoch())
+  state.guard_quota(edit tx, Quota { blocks: 2, days_of_readings: 5, backfills: 3 })
+  (tx.broken_rule else return "").text()
+}
+
+test "an estate can fill its quota but not pass it, whatever other estates have" {
+  (kind, limit, message) = each(
+    (
+      DiskTable.readings,
+      5,
+      "An estate can have at most 5,000,000 days of readings, over all its blocks.",
+    ),
+    (DiskTable.backfills, 3, "An estate can ask for at most 1,000,000 backfills."),
+  )
+
+  var state = State {}
+  for estate in ["ann", "anna"] {
+    for number in 0..2 { add_block(edit state, estate, number) }
+    for number in 0..limit { add_row(edit state, kind, estate, number) }
+    for number in 0..9 { add_row(edit state, :results, estate, number) }
+  }
+
+  expect quota_refusal(state, "ann") == ""
+  add_row(edit state, kind, "anna", limit)
+  expect quota_refusal(state, "anna") == message
+  expect quota_refusal(state, "ann") == ""
+}
+
+test "days of readings are counted over all of an estate's blocks" {
+  var state = State {}
+  for number in 0..5 { add_row(edit state, :readings, "ann", number) }
+  state.readings.put(("ann", "1", nth_date(0)), Private<DayOfReadings>("ann", []))
+  expect quota_refusal(state, "ann").contains("days of readings")
+}
+
 test "a removed estate's rows are deleted, and nobody else's are" {
   var state = State {}, tx = saved_state.fake_tx("ann", Moment.epoch())
   for estate in ["ann", "bo"] {
