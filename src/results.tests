@@ -1,3 +1,4 @@
+import random
 import tasks
 import server/scenarios { TestClient, kill, start }
 import ./clients {
@@ -195,5 +196,58 @@ test "a sheet can be asked for 200,000 days, and JSON for 20,000" with scenarios
     expect ann.get("/days.csv?from=1970-01-01&to=1980-12-14").text_at("error") == "too_many_days"
     expect ann.get("/days?from=1970-01-01&to=1971-02-04").status() == 200
     expect ann.get("/days?from=1970-01-01&to=1971-02-05").text_at("error") == "too_many_days"
+  })
+}
+
+type Minute = Int where 0 <= it < 3 * 24 * 60
+type Temperature = Int where -10 <= it <= 45
+
+// This goes through the parts that no proof covers, from the files to the sheet.
+test "two estates that send the same readings in different orders get identical sheets" (
+  scattered: List<(Minute, Temperature)>,
+  seed: u64,
+) with scenarios {
+  // The clocks go back on the second day. With a reading at each end of them, days are complete.
+  midnight = time.parse("2026-10-24T00:00:00+02:00") else panic("that's a timestamp")
+  var by_minute = Map.of_pairs([(0, 3), (23 * 60, -1), (24 * 60, -2), (48 * 60, 19)])
+  for (minute, degrees) in scattered { by_minute[minute] = degrees }
+  rows = by_minute.map((minute, degrees) => "{midnight + 1m * minute},{degrees}\n")
+
+  with_server(() => {
+    (ann, bo) = (sign_up("ann"), sign_up("bo"))
+    for estate in [ann, bo] { add_block(estate, "north", "Europe/Paris") }
+    expect upload(ann, [("north", file_of(rows))]).status() == 200
+    backfill(ann, ["north"], "2026-10-24", "2026-10-26")
+
+    // Bo sends some rows twice, in three batches of up to two files, and backfills as he goes.
+    var rng = random.new(seed), shuffled = rows + rows.first_items(3)
+    rng.shuffle(edit shuffled)
+    for batch in shuffled.chunks(shuffled.size.ceil_div(3)) {
+      cut = rng.below(batch.size)
+      files: List<(Text, Text)> = [
+        ("north", file_of(batch[..cut])),
+        ("north", file_of(batch[cut..])),
+      ]
+      expect upload(bo, files).status() == 200
+      backfill(bo, ["north"], "2026-10-24", "2026-10-26")
+    }
+
+    sheet = ann.get("/days.csv?from=2026-10-24&to=2026-10-26").body
+    expect sheet.lines().size == 4 and sheet.count(",incomplete,") <= 1
+    expect bo.get("/days.csv?from=2026-10-24&to=2026-10-26").body == sheet
+  })
+}
+
+fn file_of(rows: [Text]) -> Text { "time,temperature_c\n" + rows.join("") }
+
+test "of two temperatures for one instant, the one that was sent later is kept" with scenarios {
+  with_server(() => {
+    ann = sign_up("ann")
+    add_block(ann, "north")
+    wrong = logger_file("2026-04-01T00:00:00Z", steady(24, -5))
+    right = logger_file("2026-04-01T00:00:00Z", steady(24, 15))
+    expect upload(ann, [("north", wrong), ("north", right)]).status() == 200
+    backfill(ann, ["north"], "2026-04-01", "2026-04-01")
+    expect summary(ann) == ["measured 5.00 0"]
   })
 }
