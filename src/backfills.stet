@@ -6,9 +6,9 @@ import server/http { Accepted, Reply, Request, Response, SignedIn }
 import server/jobs { Queue }
 import server/private_rows { Private }
 import server/verbs { Verbs }
-import ./access
+import ./access { Viewer }
 import ./inputs
-import ./state { Backfill, NextSlice, SliceJobs, database }
+import ./state { Backfill, NextSlice, SliceJobs, State, database }
 import ./weather { Date }
 
 const max_unfinished = 100
@@ -73,8 +73,33 @@ fn create(caller: SignedIn<Text>, request: Request, wanted: Wanted) -> Response 
 }
 
 fn show(caller: SignedIn<Text>, request: Request, id: Str) -> BackfillReply {
-  database.read(
-    request,
-    state => BackfillReply(id, access.backfill(state, access.viewer_for(caller), id)),
-  )
+  database.read(request, state => progress(state, access.viewer_for(caller), id))
+}
+
+fn progress(state: State, viewer: Viewer, id: Str) -> BackfillReply {
+  BackfillReply(id, access.backfill(state, viewer, id))
+}
+
+type Outcome = replied(BackfillReply) | refused(error.Error)
+
+fn outcome_of(state: State, viewer: Viewer, id: Str) -> Outcome {
+  :replied(progress(state, viewer, id) catch refusal { return :refused(refusal) })
+}
+
+// Adding, changing or removing another estate's backfill changes no reply about any backfill, and
+// no refusal either. Nothing calls this, since it's here to be proved.
+pub fn other_backfills_are_hidden(
+  edit state: State,
+  viewer: Viewer,
+  asked_id: Str,
+  key: (Text, Text),
+  row: Private<Backfill>?,
+) -> ProofOnly<Bool> fails nothing {
+  claim result
+
+  if key.0 == viewer.estate() { return proof_only(true) }
+  before = outcome_of(state, viewer, asked_id)
+  if row is some(other) { state.backfills.put(key, other) } else { state.backfills.remove(key) }
+  after = outcome_of(state, viewer, asked_id)
+  proof_only(identical(before, after))
 }

@@ -14,6 +14,12 @@ pub fn date_range(from: Date, to: Date) -> DateRange {
 
 // Returns the names in order, each once, or fails unless they're all the viewer's blocks.
 pub fn blocks(state: State, viewer: Viewer, names: [Text]) -> List<Text> {
+  // Whether another estate has such a block makes no difference.
+  claim succeeds == names.all(name => state.blocks.row((viewer.estate(), name)) is not none)
+  claim if succeeds {
+    every name: Text { result.has(name) == names.has(name) }
+  }
+
   for index, name in names {
     if not state.blocks.has((viewer.estate(), name)) {
       fail error.bad_request(
