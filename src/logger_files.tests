@@ -53,3 +53,10 @@ test "any readings are read back as they were written" (rows: List<(u32, Celsius
 test "no bytes cause a panic" (rest: List<u8>) {
   _ = read(concat([each("", "time,temperature_c\n"), rest])) catch _ { return }
 }
+
+test "a file has at most 1,000 columns" {
+  header = "time,temperature_c" + List.filled_by(998, i => ",probe {i}").join("")
+  row = "2026-04-01T05:00:00Z,4" + ",0".repeat(998)
+  expect read("{header}\n{row}\n").readings == [reading("2026-04-01T05:00:00Z", 4)]
+  expect read("{header},more\n{row},0\n") fails BadFile { line: 1, .. }
+}

@@ -75,3 +75,13 @@ test "an estate that floods the server with batches doesn't shut out another" wi
     expect statuses.count(it => it == 200) == 128 and statuses.count(it => it == 429) == 12
   })
 }
+
+test "a batch has at most 1,000 files and 8 MiB" with scenarios {
+  with_server(() => {
+    ann = estate_with_blocks()
+    file: (Text, Text) = ("north", spaced(Moment.epoch(), 1m, 1))
+    expect upload(ann, List.filled(1_000, file)).status() == 200
+    expect upload(ann, List.filled(1_001, file)).status() == 413
+    expect upload(ann, [("north", " ".repeat(8 << 20))]).status() == 413
+  })
+}
