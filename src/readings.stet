@@ -229,6 +229,7 @@ pub proof fn batches_add_up(
 
   claim is_row_for(saved, sent + arriving)
 
+  // The stored row stands in for all that was sent, with or without the new batch after it.
   prove every at: Moment { latest_at(stored, at) == latest_at(sent, at) }
   prove every at: Moment {
     latest_at(stored + arriving, at) == latest_at(sent + arriving, at)
@@ -255,6 +256,7 @@ pub proof fn arrival_is_ignored(a: [Reading], sent_a: [Reading], b: [Reading], s
 
   claim a == b
 
+  // Both rows have the same readings, and there's only one way to sort those.
   prove every at: Moment { latest_at(sent_a, at) == latest_at(sent_b, at) }
 
   same_members_sorted(a, b, (x, y) => x.at < y.at)
