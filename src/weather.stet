@@ -17,7 +17,12 @@ pub type Date = time.Date where 1970 <= it.year <= 2099
 // The dates from one to another, including both.
 pub data DateRange { from: Date, to: Date } where from <= to
 
-pub fn DateRange.size(self) -> Int { time.days_between(@from, @to) + 1 }
+pub fn DateRange.size(self) -> Int {
+  // The claims about a backfill's days rest on this, so the last date mustn't be left out.
+  claim @from.plus_days(result - 1) == @to
+
+  time.days_between(@from, @to) + 1
+}
 
 // Counts from 0.
 pub fn DateRange.nth(self, index: Int) -> Date {
