@@ -102,6 +102,7 @@ test "an estate has at most 500 blocks" {
     == "An estate can have at most 500 blocks."
 }
 
+// slow/quotas.stet reaches the last two of these in the built server.
 expect estate_quota == Quota { blocks: 500, days_of_readings: 5_000_000, backfills: 1_000_000 }
 
 fn quota_refusal(state: State, estate: Str) -> Text {

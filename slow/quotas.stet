@@ -1,0 +1,85 @@
+// Fills an estate's quotas of readings and backfills in the built server. That takes minutes, so
+// the gate doesn't run it. README.md says how to.
+import exec
+import json { Json }
+import multipart
+import settings
+import tasks
+import web
+
+data Login is Json { name: Text, password: Text }
+data Joined is Json { token: Text }
+
+const block_count = 500
+const days_per_block = 10_000
+const max_backfills = 1_000_000
+const callers = 50
+
+fn check(holds: Bool, what: Literal) {
+  if not holds { panic(what) }
+}
+
+fn sign_up(name: Str) -> web.Client {
+  url = settings.url("URL") else panic("URL isn't set")
+  var estate = web.Client { site: web.site(url), timeout: 2m }
+  login = json.encode(Login { name, password: "a long password" })
+  estate.auth = web.bearer_from_secret(copy estate.post_json<Joined>("/join", login).token, url)
+  estate
+}
+
+fn add_block(estate: web.Client, name: Str) {
+  _ = estate.request("/blocks/{name}", web.Request { method: "PUT", body: :json(`{"zone":"UTC"}`) })
+}
+
+// Sends one reading for each of these days since 1970, and returns the status.
+fn upload(estate: web.Client, block: Str, first: Int, count: Int) -> Int? {
+  var file = "time,temperature_c\n"
+  for day in first..first + count { file.add("{Moment.epoch() + 24h * day},5\n") }
+  form = multipart.encode([:file(block, "logger.csv", "text/csv", file)])
+  request = web.Request { method: "POST", body: :bytes(form.content_type, form.body) }
+  estate.send("/readings", request).status()
+}
+
+// Returns the status, after waiting for as long as too many backfills are unfinished.
+fn ask(estate: web.Client) -> Int? {
+  body = `{"blocks":["0"],"from":"1970-01-01","to":"1970-01-01"}`
+  deadline = Clock.monotonic() + 1m
+  loop {
+    status = estate.send("/backfills", web.Request { method: "POST", body: :json(body) }).status()
+    if status != 429 or Clock.monotonic() > deadline { return status }
+    _ = tasks.sleep(2ms)
+  }
+}
+
+fn main() {
+  program = settings.program("PROGRAM") else panic("PROGRAM isn't set")
+  options = exec.Start { output: :pipe, overrides: exec.any_environment() }
+  :started(server) = exec.start(program, options) else panic("the server didn't start")
+  if Exec.stream(server, :output)?.next() is none { panic("the server didn't start") }
+  (ann, bo) = (sign_up("ann"), sign_up("bo"))
+  add_block(bo, "0")
+
+  for block in 0..block_count {
+    add_block(ann, "{block}")
+    check(
+      upload(ann, "{block}", 0, days_per_block) == 200,
+      "readings within the quota were refused",
+    )
+  }
+
+  check(upload(ann, "0", days_per_block, 1) == 409, "a day over the quota wasn't refused")
+  check(upload(ann, "0", 0, 1) == 200, "a full estate couldn't correct a day")
+  check(upload(bo, "0", 0, 1) == 200, "another estate's readings were refused")
+  Console.print("5,000,000 days of readings were accepted, and no more")
+
+  tasks.each_index(callers, _ => {
+    for _ in 0..max_backfills / callers {
+      check(ask(ann) == 202, "a backfill within the quota was refused")
+    }
+  })
+
+  check(ask(ann) == 409, "a backfill over the quota wasn't refused")
+  check(ask(bo) == 202, "another estate's backfill was refused")
+  Console.print("1,000,000 backfills were accepted, and no more")
+  _ = exec.stop(server, :term, 30s)
+}
