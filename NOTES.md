@@ -17,7 +17,7 @@
 2. A gap that spans midnight is never filled, and the days that it touches are marked incomplete.
 3. A day's degree days are between zero and the cap minus the base.
 4. A day never has more frost hours than it has hours.
-5. Backfilling the same readings twice stores identical results.
+5. Backfilling the same readings twice stores identical results, in whatever order they arrived.
 6. Another estate's ten-year backfill doesn't hold up my morning frost check.
 7. No other estate can see or change my blocks, readings or results.
 8. Any change to a block's settings or readings raises its revision, so that a slice of a backfill
@@ -40,6 +40,7 @@
   as they are when it's stored, and shows those settings.
 - A day that hasn't been backfilled has no row. One that was, with no readings, is incomplete, even if
   it's in the future.
+- Backfills share four workers, of which an estate has at most two. A backfill's id is random.
 - A block's name is 1 to 64 of a-z, 0-9, - and _.
 - An estate may have 500 blocks, 5,000,000 days of readings over all its blocks, 1,440 readings in a
   block's UTC day, 1,000,000 backfills of which 100 are unfinished, and 128 requests open at once.

@@ -64,25 +64,57 @@ NOTES.md has the finer rules and the limits.
 
 ## What's proved, and what's tested
 
-Proved, for any readings and thresholds, taking the time zone library's word for local dates:
+The proofs take the word of the store, of sign-in, and of the time zone library for local dates.
+They say what a call does if it succeeds. That valid requests are accepted is only tested.
+
+**Proved of a day,** for any readings and thresholds:
 - No reading from another local day can change a day's result, so no estimate draws on two days.
+- An hour's temperature is the mean of just its own readings, rounded down.
 - A gap is filled unless it reaches midnight, and an estimate lies on the line between its neighbors.
   A day is marked incomplete exactly when its first hour or its last has no reading.
+- Degree days are the average warmth of those hours, to the nearest hundredth. Frost hours, estimated
+  hours and missing hours are exact counts of them.
 - Degree days are between zero and the cap minus the base.
 - Frost hours never exceed the time from that day's midnight to the next.
+- The order of the readings makes no difference.
+- The row that's made for the JSON or the sheet has the stored figures and settings.
 
-It's also proved that a change only edits the rows of the estate that it's made for, and that a
-request only opens the signed-in estate's rows. That trusts sign-in and the store.
+**Proved of storing,** which together is why the same readings store identical results:
+- A file's readings are saved under their own block and date, and no other day's readings change.
+- What's kept for a date is the last reading that was sent for each instant. So the order, the split
+  into batches and any repeats make no difference, unless one instant is given two temperatures.
+- Each slice of a backfill has its next hundred days, or all that are left. Saving it moves the
+  backfill on by that many, and changes no other day's result.
+- No route or job can change a block's settings or readings without raising its revision.
+- Each result that a slice saves is the one for its block's settings and readings at that moment,
+  even if they changed after the slice was worked out.
 
-Only tested:
-- The exact degree days and frost hours, against worked examples and a plain version.
-- Reading files, finding a day's stored readings, saving each result under the right block and date,
-  and writing the JSON and the sheet.
-- That a repeated backfill stores identical results. The compiler does check that working out a day
-  uses no clock and nothing random.
-- That a morning check doesn't wait for a long backfill, and that an accepted backfill finishes
-  despite crashes and disk faults. On four cores, ten years of 500 blocks took 47 s, and another
-  estate's checks meanwhile took at most 53 ms.
-- That no route gives away another estate's names or counts.
+The last of those rests on three things that are only tested: that the walk through the store finds
+just a block's readings for the dates around a day, that no zone is more than a day away from UTC,
+and that each slice is saved once, to the backfill that it was worked out for. The steps are proved
+one by one. That the routes and the workers join them up is tested, with shuffled uploads.
 
-The limits in NOTES.md are checked as the server runs.
+**Proved of estates:**
+- A change only edits the rows of the estate that it's made for, and a request only opens the
+  signed-in estate's rows.
+- Another estate's backfills make no difference to what `GET /backfills/:id` answers, or to how it
+  refuses. This trusts the handler to pass on the caller, and says nothing of timing.
+- A list of blocks in a backfill or a query is accepted exactly when they're all the estate's own.
+
+**Only tested:**
+- Reading files, finding the stored results for a query, and writing the JSON and the sheet.
+- That no other reply depends on whether another estate has blocks, readings, results or backfills.
+  How long a reply takes isn't compared.
+- That an estate has at most two of the four workers, however many backfills it has open, and that an
+  estate with none goes ahead of another's second. So a morning check doesn't wait for a long
+  backfill. On four cores, ten years of 500 blocks took 47 s, and another estate's checks meanwhile
+  took at most 53 ms.
+- That an accepted backfill finishes despite crashes and disk faults.
+
+**Checked as the server runs:** the limits in NOTES.md. The tests try the quotas of readings and
+backfills at a small size, and don't reach the limit on sessions. This fills both quotas in the built
+server, which took 22 minutes on four cores:
+
+    stet build
+    PROGRAM=$PWD/tmp/main DATA=$(mktemp -d) PORT=8090 URL=http://127.0.0.1:8090 \
+      stet run slow/quotas.stet
