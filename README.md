@@ -70,10 +70,10 @@ They say what a call does if it succeeds. That valid requests are accepted is on
 **Proved of a day,** for any readings and thresholds:
 - No reading from another local day can change a day's result, so no estimate draws on two days.
 - An hour's temperature is the mean of just its own readings, rounded down.
-- A gap is filled unless it reaches midnight, and an estimate lies on the line between its neighbors.
-  A day is marked incomplete exactly when its first hour or its last has no reading.
-- Degree days are the average warmth of those hours, to the nearest hundredth. Frost hours, estimated
-  hours and missing hours are exact counts of them.
+- A gap is filled unless it reaches midnight, and an estimate lies on the line between its
+  neighbors. A day is marked incomplete exactly when its first hour or its last has no reading.
+- Degree days are the average warmth of those hours, to the nearest hundredth. Frost hours,
+  estimated hours and missing hours are exact counts of them.
 - Degree days are between zero and the cap minus the base.
 - Frost hours never exceed the time from that day's midnight to the next.
 - The order of the readings makes no difference.
@@ -105,15 +105,15 @@ one by one. That the routes and the workers join them up is tested, with shuffle
 - Reading files, finding the stored results for a query, and writing the JSON and the sheet.
 - That no other reply depends on whether another estate has blocks, readings, results or backfills.
   How long a reply takes isn't compared.
-- That an estate has at most two of the four workers, however many backfills it has open, and that an
-  estate with none goes ahead of another's second. So a morning check doesn't wait for a long
+- That an estate has at most two of the four workers, however many backfills it has open, and that
+  an estate with none goes ahead of another's second. So a morning check doesn't wait for a long
   backfill. On four cores, ten years of 500 blocks took 47 s, and another estate's checks meanwhile
   took at most 53 ms.
 - That an accepted backfill finishes despite crashes and disk faults.
 
 **Checked as the server runs:** the limits in NOTES.md. The tests try the quotas of readings and
-backfills at a small size, and don't reach the limit on sessions. This fills both quotas in the built
-server, which took 22 minutes on four cores:
+backfills at a small size, and don't reach the limit on sessions. This fills both quotas in the
+built server, which took 22 minutes on four cores:
 
     stet build
     PROGRAM=$PWD/tmp/main DATA=$(mktemp -d) PORT=8090 URL=http://127.0.0.1:8090 \
