@@ -1,6 +1,7 @@
 import tzdata
 import server/saved_state
-import ./weather { Celsius }
+import ./state { Block, Settings }
+import ./weather { Celsius, Thresholds }
 
 fn viewer(estate: Str) -> Viewer {
   access.writer_for(saved_state.fake_tx(estate, Moment.epoch()))
@@ -51,4 +52,28 @@ test "no zone is ever a whole day away from UTC" {
       at = local.next_change(at) else break
     }
   }
+}
+
+fn add_block(edit state: State, name: Str) {
+  settings = Settings { zone: "UTC", thresholds: Thresholds { base: 10, cap: 30, frost: 0 } }
+  state.blocks.put(("ann", name), Private("ann", Block { settings, revision: 0 }))
+}
+
+// One a minute, from the start of a day.
+fn minutes(day: Int, count: Int) -> List<Reading> {
+  start = nth_date(day).start_of_day()
+  List.filled_by(count, minute => Reading { at: start + 1m * minute, temperature: 5 })
+}
+
+// Every estate's writes wait for `save`, which goes through the whole of each day that it adds to.
+test "a small batch can't make every estate wait while years of full days are rewritten" {
+  var state = State {}, batch = Batch()
+  add_block(edit state, "north")
+  for day in 0..1_001 {
+    full = Private<DayOfReadings>("ann", minutes(day, 1_440))
+    state.readings.put(("ann", "north", nth_date(day)), full)
+    add_to_batch(edit batch, "north", minutes(day, 1))
+  }
+
+  expect save(edit state, viewer("ann"), batch) fails error.Error { status: 413, .. }
 }
