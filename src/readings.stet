@@ -54,6 +54,10 @@ pub fn save(edit state: State, viewer: Viewer, batch: Batch) {
     }
   }
 
+  // Other estates wait for this, so its work is bounded, even if the batch is refused in the end.
+  claim before merged(_, _) { merged.calls.sum(call => call.result?.size else 0) <= 1_440_000 }
+  claim if succeeds { merged.calls.sum(call => call.result?.size else 0) <= 1_440_000 }
+
   estate = viewer.estate()
   for (block, date), arriving in batch {
     invariant every key: DayKey {
