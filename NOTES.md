@@ -18,7 +18,8 @@
 3. A day's degree days are between zero and the cap minus the base.
 4. A day never has more frost hours than it has hours.
 5. Backfilling the same readings twice stores identical results, in whatever order they arrived.
-6. Another estate's ten-year backfill doesn't hold up my morning frost check.
+6. Another estate's ten years, whether it's uploading or backfilling them, don't stall my morning
+   frost check.
 7. No other estate can see or change my blocks, readings or results.
 8. Any change to a block's settings or readings raises its revision, so that a slice of a backfill
    that was worked out before the change can't overwrite newer results.
@@ -46,5 +47,6 @@
   block's UTC day, 1,000,000 backfills of which 100 are unfinished, and 128 requests open at once.
   Its 2,001st session ends the one that was used least recently.
 - A batch may have 8 MiB, 1,000 files and 10,000 days over all its blocks, and a file 1,000 columns.
-  One that adds to thousands of days that are nearly full may be refused, and has to be split.
+  The UTC days that it adds to may hold 1,440,000 readings in all, counting its own. That's 1,000
+  full days, or over ten years of a reading every five minutes. A larger one has to be split.
 - JSON may be asked for 20,000 days over all the blocks, and a sheet for 200,000.

@@ -99,6 +99,8 @@ one by one. That the routes and the workers join them up is tested, with shuffle
   signed-in estate's rows.
 - Another estate's backfills make no difference to what `GET /backfills/:id` answers, or to how it
   refuses. This trusts the handler to pass on the caller, and says nothing of timing.
+- Saving a batch stops once it has gone through more than 1,440,000 readings, stored or new. That
+  bounds how long other estates' writes wait for it.
 - A list of blocks in a backfill or a query is accepted exactly when they're all the estate's own.
 
 **Only tested:**
@@ -108,7 +110,8 @@ one by one. That the routes and the workers join them up is tested, with shuffle
 - That an estate has at most two of the four workers, however many backfills it has open, and that
   an estate with none goes ahead of another's second. So a morning check doesn't wait for a long
   backfill. On four cores, ten years of 500 blocks took 47 s, and another estate's checks meanwhile
-  took at most 53 ms.
+  took at most 53 ms. Uploads cost others more: while four estates kept sending the costliest
+  batches, a check of 499 blocks took up to 3 s, and not its usual 0.07 s.
 - That an accepted backfill finishes despite crashes and disk faults.
 
 **Checked as the server runs:** the limits in NOTES.md. The tests try the quotas of readings and

@@ -38,6 +38,10 @@ spec fn stored_on(state: State, viewer: Viewer, block: Str, date: time.Date) -> 
   viewer.sees(state.readings.row((viewer.estate(), block, date))) else []
 }
 
+// How many readings a batch's days may hold in all, with its own. Each of those days is rewritten
+// whole, while other writers wait. This is two full days for each of an estate's 500 blocks.
+const max_rewritten = 1_440_000
+
 // Call this in a change, since it may fail after it has saved part of the batch.
 pub fn save(edit state: State, viewer: Viewer, batch: Batch) {
   // The batch's readings are merged into their own days, and no other day changes.
@@ -55,11 +59,18 @@ pub fn save(edit state: State, viewer: Viewer, batch: Batch) {
   }
 
   // Other estates wait for this, so its work is bounded, even if the batch is refused in the end.
-  claim before merged(_, _) { merged.calls.sum(call => call.result?.size else 0) <= 1_440_000 }
-  claim if succeeds { merged.calls.sum(call => call.result?.size else 0) <= 1_440_000 }
+  claim before merged(_, _) {
+    merged.calls.sum(call => call.result?.size else 0) <= 1_440_000
+  }
+
+  claim if succeeds {
+    merged.calls.sum(call => call.result?.size else 0) <= 1_440_000
+  }
 
   estate = viewer.estate()
+  var rewritten = 0
   for (block, date), arriving in batch {
+    invariant merged.calls.sum(call => call.result?.size else 0) == rewritten <= max_rewritten
     invariant every key: DayKey {
       if key.0 == estate and batch.has((key.1, key.2)) and not _rest.has((key.1, key.2)) {
         state.readings.row(key)?.owner == estate
@@ -77,6 +88,15 @@ pub fn save(edit state: State, viewer: Viewer, batch: Batch) {
         "A block can have at most 1,440 readings in a day.",
         code: "too_many_readings",
       )
+
+    rewritten += day.size
+    if rewritten > max_rewritten {
+      fail error.new(
+        413,
+        "The days that a batch adds to can hold at most 1,440,000 readings in all. Split it up.",
+        code: "days_too_full",
+      )
+    }
 
     state.readings.put((estate, block, date), Private(estate, day))
   }

@@ -77,3 +77,22 @@ test "a small batch can't make every estate wait while years of full days are re
 
   expect save(edit state, viewer("ann"), batch) fails error.Error { status: 413, .. }
 }
+
+test "a batch may fill two days of each of 500 blocks, and may then be sent again" {
+  var state = State {}, batch = Batch()
+  for number in 0..500 {
+    name = "block-{number}"
+    add_block(edit state, name)
+    for day in 0..2 {
+      nearly_full = Private<DayOfReadings>("ann", minutes(day, 1_440)[1..])
+      state.readings.put(("ann", name, nth_date(day)), nearly_full)
+      add_to_batch(edit batch, name, minutes(day, 1))
+    }
+  }
+
+  for _ in 0..2 { save(edit state, viewer("ann"), batch) }
+  expect on_date(state, viewer("ann"), "block-499", nth_date(1)) == minutes(1, 1_440)
+
+  add_to_batch(edit batch, "block-0", minutes(2, 1))
+  expect save(edit state, viewer("ann"), batch) fails error.Error { status: 413, .. }
+}

@@ -49,16 +49,33 @@ fn add_block(estate: web.Client, name: Str) {
   })
 }
 
-// Sends a reading for every hour from the start of 2000 in UTC.
-fn upload(estate: web.Client, block: Str, days: Int, temperature: Str) {
-  first = time.parse("2000-01-01T00:00:00Z") else panic("that's a timestamp")
-  var file = "time,temperature_c\n"
-  for hour in 0..days * 24 { file.add("{first + 1h * hour},{temperature}\n") }
+// Has readings that are `step` apart. Its days count from the start of 2000 in UTC.
+fn logger_file(first_day: Int, days: Int, step: Duration, temperature: Str) -> Text {
+  origin = time.parse("2000-01-01T00:00:00Z") else panic("that's a timestamp")
+  var file = "time,temperature_c\n", at = origin + 24h * first_day
+  while at < origin + 24h * (first_day + days) {
+    file.add("{at},{temperature}\n")
+    at += step
+  }
+
+  file
+}
+
+fn upload(estate: web.Client, block: Str, file: Str, expected_status: Int = 200) {
   form = multipart.encode([:file(block, "logger.csv", "text/csv", file)])
-  _ = estate.request("/readings", web.Request {
+  reply = estate.send("/readings", web.Request {
     method: "POST",
     body: :bytes(form.content_type, form.body),
   })
+
+  check(reply.status() == expected_status, "a batch got the wrong status")
+}
+
+// A thousand full days are the most that one batch may add to.
+fn check_full_days(estate: web.Client, block: Str) {
+  for first_day in 0..1_000 by 200 { upload(estate, block, logger_file(first_day, 200, 1m, "5")) }
+  upload(estate, block, logger_file(0, 1_000, 1h, "6"))
+  upload(estate, block, logger_file(0, 1_001, 1h, "7"), expected_status: 413)
 }
 
 fn ask(estate: web.Client, wanted: Wanted) -> Text {
@@ -90,8 +107,9 @@ fn main() {
   add_block(bo, "valley")
 
   // The first is the most days that a batch may have, and nearly the most bytes.
-  upload(ann, "block-0", 10_000, "17.50000")
-  upload(bo, "valley", 3_000, "-1")
+  upload(ann, "block-0", logger_file(0, 10_000, 1h, "17.50000"))
+  upload(bo, "valley", logger_file(0, 3_000, 1h, "-1"))
+  check_full_days(ann, "block-1")
 
   decade = Wanted { blocks, from: "2008-01-01", to: "2017-12-31" }
   long = ask(ann, decade)
