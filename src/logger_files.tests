@@ -60,3 +60,12 @@ test "a file has at most 1,000 columns" {
   expect read("{header}\n{row}\n").readings == [reading("2026-04-01T05:00:00Z", 4)]
   expect read("{header},more\n{row},0\n") fails BadFile { line: 1, .. }
 }
+
+test "other columns may have the same name, or names that differ only outside UTF-8" {
+  flags = "time,flag,temperature_c,Flag\n2026-04-01T05:00:00Z,ok,4,ok\n"
+  expect read(flags).readings == [reading("2026-04-01T05:00:00Z", 4)]
+
+  // These are the Greek letters phi and theta, in Windows-1253.
+  greek = concat(["time,temperature_c,", [u8(0xf6), ',', 0xe8], "\n2026-04-01T05:00:00Z,4,80,9\n"])
+  expect read(greek).readings == [reading("2026-04-01T05:00:00Z", 4)]
+}
