@@ -69,3 +69,25 @@ test "other columns may have the same name, or names that differ only outside UT
   greek = concat(["time,temperature_c,", [u8(0xf6), ',', 0xe8], "\n2026-04-01T05:00:00Z,4,80,9\n"])
   expect read(greek).readings == [reading("2026-04-01T05:00:00Z", 4)]
 }
+
+data OtherColumn { position: u8, heading: List<u8>, cell: List<u8> }
+
+// Any bytes can be a CSV cell once they're quoted.
+fn quoted(bytes: [u8]) -> List<u8> { concat(["\"", bytes.replace("\"", "\"\""), "\""]) }
+
+test "whatever other columns a file has, and wherever they are, it's read the same" (
+  others: List<OtherColumn>,
+) {
+  var header: List<List<u8>> = [quoted("time"), quoted("temperature_c")]
+  var row: List<List<u8>> = [quoted("2026-04-01T05:00:00Z"), quoted("-1.5")]
+  for other in others.first_items(max_columns - 2) {
+    at = Int(other.position) % (header.size + 1)
+
+    // The # keeps it from being one of our two columns.
+    header.insert(at, quoted(concat(["#", other.heading])))
+    row.insert(at, quoted(other.cell))
+  }
+
+  file = read(concat([header.join(","), "\n", row.join(","), "\n"]))
+  expect file == LoggerFile { readings: [reading("2026-04-01T05:00:00Z", -1.5)], blank_rows: 0 }
+}
