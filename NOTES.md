@@ -35,7 +35,8 @@
 - A block has one series of readings. A new one replaces any at the same instant, so a file can be
   sent again, or corrected. Readings and blocks can't be removed, except with the whole estate.
 - A row with a blank temperature is a gap, and is skipped. Columns are found by name in any case, and
-  other columns are ignored.
+  other columns are ignored, even if they share a name. Two of `time` or of `temperature_c` refuse
+  the file.
 - One bad row refuses the whole batch, and the reply gives its file and line.
 - Stored results change only when a backfill covers them. Each uses the block's readings and settings
   as they are when it's stored, and shows those settings.

@@ -17,15 +17,23 @@ pub fn read(contents: [u8]) -> LoggerFile fails BadFile {
 }
 
 fn read_rows(text: Str) -> LoggerFile {
-  var rows = csv.named_reader(text, ',', max_cells: max_columns)
-  rows.rename_columns(name => name.trim().lower_ascii())
-  (some(time_column), some(temperature_column)) = (
-    rows.names.find("time"),
-    rows.names.find("temperature_c"),
-  ) else fail BadFile { line: 1, reason: "the header must have the columns time and temperature_c" }
+  // A named reader would refuse other columns that share a name.
+  var rows = csv.reader(text, ',')
+  rows.max_cells = max_columns
+  names = if rows.next() { rows.row.map(name => copy name.trim().lower_ascii()) } else { [] }
+  columns = (only_column(names, "time"), only_column(names, "temperature_c"))
+  (some(time_column), some(temperature_column)) = columns else fail BadFile {
+    line: rows.line,
+    reason: "the header must have the columns time and temperature_c, once each",
+  }
 
   var file = LoggerFile { readings: [], blank_rows: 0 }
   while rows.next() {
+    // This may be the only sign of a decimal comma, or of a row that was cut short.
+    if rows.row.size != names.size {
+      fail BadFile { line: rows.line, reason: "a row must have as many cells as the header" }
+    }
+
     // A logger leaves this blank when its sensor doesn't answer, which is just a gap.
     cell = rows.row[temperature_column].trim()
     if cell.is_empty() {
@@ -44,6 +52,11 @@ fn read_rows(text: Str) -> LoggerFile {
   }
 
   file
+}
+
+// Returns none if there are two, since either might be the one that's meant.
+fn only_column(names: [Text], wanted: Str) -> Size? {
+  if names.count(name => name == wanted) == 1 { names.find(wanted) } else { none }
 }
 
 fn parse_time(cell: Str) -> Moment? {

@@ -40,6 +40,11 @@ test "a file without the header is refused" {
   expect read(text) fails BadFile { line: 1, .. }
 }
 
+test "a header with two temperatures is refused, with its line" {
+  text = "\n\ntime,temperature_c,temperature_c\n2026-04-01T05:00:00Z,4,-2\n"
+  expect read(text) fails BadFile { line: 3, .. }
+}
+
 test "any readings are read back as they were written" (rows: List<(u32, Celsius)>) {
   readings = rows.map(((ticks, temperature)) => Reading {
     at: Moment.from_ms(Int(ticks) * 900),
