@@ -10,14 +10,34 @@
 - **Is a gap ever too long to fill?** The spec gives no limit within a day, so there's none. A day
   with only its first and last hours is `estimated`, and says how many hours were.
 - **Who signs in?** The spec doesn't say. An estate is one account, which its managers and its
-  loggers share.
+  loggers share. So any logger's password can delete the estate, and anyone may sign up.
+- **Can a block have two loggers?** We assume one, and take a second temperature for an instant as a
+  correction. So if one logger says -3 all day and another says 2, the day has 24 frost hours or
+  none, depending on which file came last, with no warning. An old file that's sent again undoes a
+  correction too. The alternative is a series for each logger, and their mean or the coldest.
+- **Should a wrong reading be removable?** It can only be replaced by another number, and not by a
+  blank. So a broken sensor's -40, or a file sent to the wrong block, stays as `measured`.
+- **Should a last row without a line ending be trusted?** CSV allows one, so we do. But if a battery
+  dies partway through writing 15.5, we store 1. Skipping it would lose some good last rows.
+- **Is an hour fine enough?** A gap is a clock hour with no reading, and frost is judged by an
+  hour's mean. So silence from 23:01 to 00:58 leaves both days `measured`, and a short dip below the
+  threshold may count as no frost. An hourly logger that sends 23:00's reading a second early leaves
+  its day incomplete. So can one in a zone whose clocks went back at 00:01, as St. John's did until
+  2011.
+- **Should a backfill be cancelable, or expire?** None is. One of 500 blocks and 130 years stores 24
+  million rows, and an estate with 100 unfinished can't start its morning check. Finished ones count
+  toward the 1,000,000 for good, which one for each of 500 blocks every hour would use up in 84 days.
+- **Should the sheet mark every block name that has a digit?** It puts a ' before names such as 3-4
+  and 007, but not mar12, which a spreadsheet may take for a date. Marking them all would show
+  block-1 as 'block-1 in Excel.
 
 ## Rules that must always hold
 1. An estimated temperature never draws on readings from two different local days.
 2. A gap that spans midnight is never filled, and the days that it touches are marked incomplete.
 3. A day's degree days are between zero and the cap minus the base.
 4. A day never has more frost hours than it has hours.
-5. Backfilling the same readings twice stores identical results, in whatever order they arrived.
+5. Backfilling the same readings twice stores identical results, in whatever order they arrived,
+   unless one instant was given two temperatures.
 6. Another estate's ten years, whether it's uploading or backfilling them, don't stall my morning
    frost check.
 7. No other estate can see or change my blocks, readings or results.
