@@ -70,8 +70,9 @@ They say what a call does if it succeeds. That valid requests are accepted is on
 **Proved of a day,** for any readings and thresholds:
 - No reading from another local day can change a day's result, so no estimate draws on two days.
 - An hour's temperature is the mean of just its own readings, rounded down.
-- A gap is filled unless it reaches midnight, and an estimate lies on the line between its
-  neighbors. A day is marked incomplete exactly when its first hour or its last has no reading.
+- An hour without a reading is filled unless its gap reaches midnight, and the estimate lies on the
+  line between its neighbors. A day is marked incomplete exactly when its first hour or its last has
+  no reading.
 - Degree days are the average warmth of those hours, to the nearest hundredth. Frost hours,
   estimated hours and missing hours are exact counts of them.
 - Degree days are between zero and the cap minus the base.
@@ -99,12 +100,15 @@ one by one. That the routes and the workers join them up is tested, with shuffle
   signed-in estate's rows.
 - Another estate's backfills make no difference to what `GET /backfills/:id` answers, or to how it
   refuses. This trusts the handler to pass on the caller, and says nothing of timing.
-- Saving a batch stops once it has gone through more than 1,440,000 readings, stored or new. That
-  bounds how long other estates' writes wait for it.
-- A list of blocks in a backfill or a query is accepted exactly when they're all the estate's own.
+- Saving a batch, which other estates' writes wait for, stops once it has gone through more than
+  1,440,000 readings, stored or new. How long that takes is only measured.
+- The check of a list of blocks passes exactly when they're all the estate's own. That backfills and
+  queries use it is only tested.
 
 **Only tested:**
 - Reading files, finding the stored results for a query, and writing the JSON and the sheet.
+- How many days a backfill has in all, and so that it's only shown as `done` once it has covered
+  every block and date.
 - That no other reply depends on whether another estate has blocks, readings, results or backfills.
   How long a reply takes isn't compared.
 - That an estate has at most two of the four workers, however many backfills it has open, and that
