@@ -26,7 +26,7 @@
   2011.
 - **Should a backfill be cancelable, or expire?** None is. One of 500 blocks and 130 years stores 24
   million rows, and an estate with 100 unfinished can't start its morning check. Finished ones count
-  toward the 1,000,000 for good, which one for each of 500 blocks every hour would use up in 84 days.
+  toward the 1,000,000 for good, so one an hour for each of 500 blocks would last 83 days.
 - **Should the sheet mark every block name that has a digit?** It puts a ' before names such as 3-4
   and 007, but not mar12, which a spreadsheet may take for a date. Marking them all would show
   block-1 as 'block-1 in Excel.

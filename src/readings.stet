@@ -259,7 +259,7 @@ pub proof fn batches_add_up(
     latest_at(stored + arriving, at) == latest_at(sent + arriving, at)
   } by {
     latest_of_both(stored, arriving, at)
-    latest_of_both(sent, arriving, at)
+    latest_of_both(sent, arriving, at)  // The other side splits in the same way.
   }
 }
 
