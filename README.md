@@ -40,12 +40,24 @@ That gives:
 | `POST /logout`, `DELETE /me` | End the session, or delete the estate and its data (send the `password`) |
 | `PUT /blocks/:block` | Adds a block or replaces its settings: `zone`, `base_c` (10), `cap_c` (30) and `frost_c` (0) |
 | `GET /blocks` | Lists the estate's blocks |
-| `POST /readings` | Takes a multipart form of CSV files, each in a field named after its block. A file has the columns `time` (RFC 3339, with an offset) and `temperature_c` |
+| `POST /readings` | Takes a multipart form of CSV files, each in a field named after its block. A file has the columns `time` (RFC 3339, with an offset) and `temperature_c`. The reply lists its `conflicts` |
 | `POST /backfills` | Starts a backfill of `blocks` for the dates `from` and `to`, and all between |
 | `GET /backfills/:id` | Shows whether it's `running` or `done`, and how far it has got |
 | `GET /days?from=…&to=…` | Returns stored results as JSON. Add `&block=…` once or more for just those blocks |
 | `GET /days.csv?from=…&to=…` | The same, as a sheet |
 | `GET /healthz` | Says that the server is ready |
+
+## Overwritten and wrong readings
+
+A block keeps one series, and the last temperature that's sent for an instant wins. If a batch gives
+an instant a temperature other than the stored one, or gives it two, the reply says so:
+
+    "conflicts":[{"block":"north","instants":24,"first":"2026-04-09T22:00:00Z","last":"2026-04-10T21:00:00Z"}]
+
+- **Each logger needs a block of its own.** Two that report at the same instants overwrite each
+  other. Two that report at different instants are averaged, with no warning.
+- **A number that was cut short is stored as it stands.** A file's last row needs no line ending, so
+  if a battery dies partway through writing 15.5, the reading may be 1.
 
 ## How a day is worked out
 

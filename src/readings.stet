@@ -4,6 +4,7 @@ import time
 import zone { Zone }
 import server/private_rows { Private }
 import ./access { Viewer }
+import ./conflicts { Conflicts }
 import ./state { DayOfReadings, DayKey, State, is_newer }
 import ./weather { Date, DateRange, Reading }
 
@@ -42,8 +43,9 @@ spec fn stored_on(state: State, viewer: Viewer, block: Str, date: time.Date) -> 
 // whole, while other writers wait. This is two full days for each of an estate's 500 blocks.
 const max_rewritten = 1_440_000
 
-// Call this in a change, since it may fail after it has saved part of the batch.
-pub fn save(edit state: State, viewer: Viewer, batch: Batch) {
+// Returns the batch's conflicts. Call this in a change, since it may fail after it has saved part
+// of the batch.
+pub fn save(edit state: State, viewer: Viewer, batch: Batch) -> Conflicts {
   // The batch's readings are merged into their own days, and no other day changes.
   claim if succeeds {
     every key: DayKey {
@@ -60,17 +62,19 @@ pub fn save(edit state: State, viewer: Viewer, batch: Batch) {
 
   // Other estates wait for this, so its work is bounded, even if the batch is refused in the end.
   claim before merged(_, _) {
-    merged.calls.sum(call => call.result?.size else 0) <= 1_440_000
+    merged.calls.sum(call => call.result?.readings.size else 0) <= 1_440_000
   }
 
   claim if succeeds {
-    merged.calls.sum(call => call.result?.size else 0) <= 1_440_000
+    merged.calls.sum(call => call.result?.readings.size else 0) <= 1_440_000
   }
 
   estate = viewer.estate()
-  var rewritten = 0
+  var rewritten = 0, conflicts = Conflicts()
   for (block, date), arriving in batch {
-    invariant merged.calls.sum(call => call.result?.size else 0) == rewritten <= max_rewritten
+    invariant merged.calls.sum(call => call.result?.readings.size else 0)
+      == rewritten
+      <= max_rewritten
     invariant every key: DayKey {
       if key.0 == estate and batch.has((key.1, key.2)) and not _rest.has((key.1, key.2)) {
         state.readings.row(key)?.owner == estate
@@ -83,11 +87,12 @@ pub fn save(edit state: State, viewer: Viewer, batch: Batch) {
       }
     }
 
-    day = DayOfReadings.of(merged(on_date(state, viewer, block, date), arriving))
-      else fail error.conflict(
-        "A block can have at most 1,440 readings in a day.",
-        code: "too_many_readings",
-      )
+    merge = merged(on_date(state, viewer, block, date), arriving)
+    conflicts.get_or_insert(block, Set()).extend(merge.conflicts)
+    day = DayOfReadings.of(take merge.readings) else fail error.conflict(
+      "A block can have at most 1,440 readings in a day.",
+      code: "too_many_readings",
+    )
 
     rewritten += day.size
     if rewritten > max_rewritten {
@@ -117,6 +122,8 @@ pub fn save(edit state: State, viewer: Viewer, batch: Batch) {
     block.revision += 1
     state.blocks.put((estate, name), Private(estate, block))
   }
+
+  conflicts
 }
 
 // One block's readings for some dates, by UTC date.
@@ -222,11 +229,14 @@ spec fn is_row_for(row: [Reading], sent: [Reading]) -> Bool {
     and every reading: Reading { row.has(reading) == (latest_at(sent, reading.at) == reading) }
 }
 
-// A later reading replaces an earlier one of the same instant, so a file can safely be sent again.
-fn merged(stored: [Reading], arriving: [Reading]) -> List<Reading> {
-  claim is_row_for(result, stored + arriving)
+// `conflicts` has an instant once for each time that its temperature changed.
+data Merged { readings: List<Reading>, conflicts: List<Moment> }
 
-  var latest = Map<Moment, Reading>()
+// A later reading replaces an earlier one of the same instant, so a file can safely be sent again.
+fn merged(stored: [Reading], arriving: [Reading]) -> Merged {
+  claim is_row_for(result.readings, stored + arriving)
+
+  var latest = Map<Moment, Reading>(), conflicts = List<Moment>()
   for done, reading in stored {
     invariant every at: Moment { latest.get(at) == latest_at(stored[..done], at) }
 
@@ -236,10 +246,12 @@ fn merged(stored: [Reading], arriving: [Reading]) -> List<Reading> {
   for done, reading in arriving {
     invariant every at: Moment { latest.get(at) == latest_at(stored + arriving[..done], at) }
 
-    latest[reading.at] = reading
+    if latest.put(reading.at, reading) is some(replaced) and replaced != reading {
+      conflicts.push(reading.at)
+    }
   }
 
-  latest.values().sorted_by(reading => reading.at)
+  Merged { readings: latest.values().sorted_by(reading => reading.at), conflicts }
 }
 
 // So however a day's readings are split into batches, its row is the row for all of them.
@@ -290,12 +302,12 @@ test "merging keeps one reading for each instant, which is the last to arrive" (
   stored: List<Reading>,
   arriving: List<Reading>,
 ) {
-  once = merged(stored, arriving)
+  once = merged(stored, arriving).readings
   all = stored + arriving
   expect all.all(
     it => once.filter(kept => kept.at == it.at)
       == [all.last_where(last => last.at == it.at) else it]
   )
   expect once.all(kept => all.has(kept))
-  expect merged(once, arriving) == once
+  expect merged(once, arriving).readings == once
 }

@@ -90,7 +90,7 @@ test "a batch may fill two days of each of 500 blocks, and may then be sent agai
     }
   }
 
-  for _ in 0..2 { save(edit state, viewer("ann"), batch) }
+  for _ in 0..2 { _ = save(edit state, viewer("ann"), batch) }
   expect on_date(state, viewer("ann"), "block-499", nth_date(1)) == minutes(1, 1_440)
 
   add_to_batch(edit batch, "block-0", minutes(2, 1))

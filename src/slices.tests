@@ -32,7 +32,7 @@ fn add_readings(edit state: State, temperature: Celsius) {
     temperature,
   }))
 
-  readings.save(edit state, ann(), batch)
+  _ = readings.save(edit state, ann(), batch)
 }
 
 fn step(edit state: State, id: Str) -> Backfill {
@@ -103,13 +103,13 @@ test "backfilling the same readings again stores identical rows, however it's sp
     readings.add_to_batch(edit batch, "north", [reading])
   }
 
-  readings.save(edit state, ann(), batch)
+  _ = readings.save(edit state, ann(), batch)
   add_backfill(edit state, "whole", ["north"], 0, 3)
   _ = step(edit state, "whole")
   first = state.results.all().to_list()
   expect first.size == 4
 
-  readings.save(edit state, ann(), batch)
+  _ = readings.save(edit state, ann(), batch)
   for number in reverse 0..4 {
     add_backfill(edit state, "{number}", ["north"], number, number)
     _ = step(edit state, "{number}")

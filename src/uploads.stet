@@ -7,6 +7,7 @@ import server/http { Request, Response, SignedIn }
 import server/slots
 import server/verbs { Verbs }
 import ./access
+import ./conflicts { BlockConflicts }
 import ./logger_files
 import ./readings { Batch }
 import ./state { database }
@@ -20,7 +21,12 @@ pub fn add_routes(edit router: http.Router<Text>) {
   })
 }
 
-data Received is Json { files: Int, readings: Int, blank_rows: Int }
+data Received is Json {
+  files: Int,
+  readings: Int,
+  blank_rows: Int,
+  conflicts: List<BlockConflicts> = [],
+}
 
 // `file` counts from 1, since the files in a batch may share a name.
 data Refused is Json { error: Text, message: Text, file: Int, file_name: Text, line: Int? }
@@ -61,8 +67,8 @@ fn receive(caller: SignedIn<Text>, request: Request, form: multipart.Form) -> Re
   }
 
   database.write(request, caller, (state, tx) => {
-    readings.save(edit state, access.writer_for(tx), batch)
-    http.json_of(200, received)
+    found = readings.save(edit state, access.writer_for(tx), batch)
+    http.json_of(200, Received { ..received, conflicts: conflicts.summarize(found) })
   })
 }
 

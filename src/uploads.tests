@@ -18,7 +18,7 @@ test "a batch may have several files for several blocks" with scenarios {
     day = logger_file("2026-04-01T00:00:00Z", steady(24, 12))
     blank = "time,temperature_c\n2026-04-02T00:00:00Z,\n"
     reply = upload(estate_with_blocks(), [("north", day), ("north", blank), ("south", day)])
-    expect reply.body == `{"files":3,"readings":48,"blank_rows":1}`
+    expect reply.body == `{"files":3,"readings":48,"blank_rows":1,"conflicts":[]}`
   })
 }
 
