@@ -6,7 +6,7 @@ import server/private_rows { Private }
 import ./access { Viewer }
 import ./conflicts { Conflicts }
 import ./state { DayOfReadings, DayKey, State, is_newer }
-import ./weather { Date, DateRange, Reading }
+import ./weather { Date, DateRange, Period, Reading }
 
 // Readings that have just arrived, by block and UTC date, in the order that they were sent.
 pub type Batch = Map<(Text, time.Date), List<Reading>>
@@ -118,12 +118,48 @@ pub fn save(edit state: State, viewer: Viewer, batch: Batch) -> Conflicts {
       }
     }
 
-    var block = access.block(state, viewer, name)
-    block.revision += 1
-    state.blocks.put((estate, name), Private(estate, block))
+    raise_revision(edit state, viewer, name)
   }
 
   conflicts
+}
+
+// Removes a block's readings for a period, and returns how many there were.
+pub fn remove(edit state: State, viewer: Viewer, block: Str, period: Period) -> Int {
+  estate = viewer.estate()
+  error.check(
+    state.blocks.has((estate, block)),
+    "That isn't one of your blocks.",
+    code: "unknown_block",
+  )
+
+  dates = period.utc_dates()
+  var removed = 0
+  for index in 0..dates.size() {
+    date = dates.nth(index)
+    stored = on_date(state, viewer, block, date)
+    kept = stored.filter(reading => not period.has(reading.at))
+    if kept.size == stored.size { continue }
+
+    // An empty row would still count toward the estate's quota.
+    if kept.is_empty() {
+      state.readings.remove((estate, block, date))
+    } else {
+      state.readings.put((estate, block, date), Private<DayOfReadings>(estate, kept))
+    }
+
+    removed += stored.size - kept.size
+  }
+
+  if removed > 0 { raise_revision(edit state, viewer, block) }
+  removed
+}
+
+fn raise_revision(edit state: State, viewer: Viewer, name: Str) {
+  estate = viewer.estate()
+  var block = access.block(state, viewer, name)
+  block.revision += 1
+  state.blocks.put((estate, name), Private(estate, block))
 }
 
 // One block's readings for some dates, by UTC date.

@@ -1,7 +1,7 @@
 import tzdata
 import server/saved_state
 import ./state { Block, Settings }
-import ./weather { Celsius, Thresholds }
+import ./weather { Celsius, Instant, Thresholds }
 
 fn viewer(estate: Str) -> Viewer {
   access.writer_for(saved_state.fake_tx(estate, Moment.epoch()))
@@ -95,4 +95,47 @@ test "a batch may fill two days of each of 500 blocks, and may then be sent agai
 
   add_to_batch(edit batch, "block-0", minutes(2, 1))
   expect save(edit state, viewer("ann"), batch) fails error.Error { status: 413, .. }
+}
+
+fn revision_of(state: State, name: Str) -> Int { access.block(state, viewer("ann"), name).revision }
+
+// These are on four UTC dates, and at both ends of each.
+type Tick = Int where 0 <= it < 16
+
+fn at_tick(tick: Tick) -> Instant {
+  Moment.epoch() + 24h * (tick / 4) + [0s, 1us, 12h, 24h - 1us][tick % 4]
+}
+
+// North gets readings at these ticks, and west at all of them.
+fn state_with(ticks: [Tick]) -> State {
+  var state = State {}, batch = Batch()
+  for name in ["north", "west"] { add_block(edit state, name) }
+  for tick in ticks {
+    add_to_batch(edit batch, "north", [Reading { at: at_tick(tick), temperature: 5 }])
+  }
+
+  for tick in 0..16 {
+    add_to_batch(edit batch, "west", [Reading { at: at_tick(tick), temperature: 6 }])
+  }
+
+  _ = save(edit state, viewer("ann"), batch)
+  state
+}
+
+// A day's row is what counts toward the quota, so this also shows that an emptied day doesn't.
+test "a removal leaves just the rows that there would be if its readings had never been sent" (
+  sent: List<Tick>,
+  one_end: Tick,
+  other_end: Tick,
+) {
+  (first, last) = (min(one_end, other_end), max(one_end, other_end))
+  var state = state_with(sent)
+  revision = revision_of(state, "north")
+  period = Period { from: at_tick(first), to: at_tick(last) }
+  removed = remove(edit state, viewer("ann"), "north", period)
+
+  expect removed == Set.of(sent).count(tick => first <= tick <= last)
+  never_sent = state_with(sent.filter(tick => tick < first or tick > last))
+  expect state.readings.all().to_list() == never_sent.readings.all().to_list()
+  expect (revision_of(state, "north") > revision) == (removed > 0)
 }

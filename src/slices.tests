@@ -1,6 +1,6 @@
 import server/saved_state
 import ./state { Block, DayKey, Settings }
-import ./weather { Celsius, DateRange, Reading, Thresholds }
+import ./weather { Celsius, DateRange, Period, Reading, Thresholds }
 
 fn ann() -> Viewer {
   access.writer_for(saved_state.fake_tx("ann", Moment.epoch()))
@@ -73,6 +73,20 @@ test "a slice that was overtaken by new readings doesn't overwrite newer results
   _ = step(edit state, "quick")
   expect save(edit state, ann(), "slow", overtaken).is_done()
   expect stored(state, 1).totals.frost_hours == 24
+}
+
+test "a slice that was worked out before a removal doesn't store what was removed" {
+  var state = with_blocks(["north"], "UTC")
+  add_readings(edit state, -2)
+  add_backfill(edit state, "b", ["north"], 1, 1)
+  overtaken = next(state, ann(), "b")
+
+  // The longer of these leaves the day without a row.
+  (hours, start) = (each(4, 24), nth_date(1).start_of_day())
+  period = Period { from: start, to: start + 1h * (hours - 1) }
+  expect readings.remove(edit state, ann(), "north", period) == hours
+  expect save(edit state, ann(), "b", overtaken).is_done()
+  expect stored(state, 1).totals.frost_hours == 24 - hours
 }
 
 test "a slice that was overtaken by new settings doesn't overwrite newer results" {

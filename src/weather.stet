@@ -32,3 +32,14 @@ pub fn DateRange.nth(self, index: Int) -> Date {
 
   @from.plus_days(index) else panic("it's between two dates")
 }
+
+pub type Instant = Moment where Date.of(time.date(it)) is not none
+
+// The time from one instant to another, including both.
+pub data Period { from: Instant, to: Instant } where from <= to
+
+pub fn Period.has(self, at: Moment) -> Bool { @from <= at <= @to }
+
+pub fn Period.utc_dates(self) -> DateRange {
+  DateRange { from: time.date(@from), to: time.date(@to) }
+}
