@@ -41,6 +41,7 @@ That gives:
 | `PUT /blocks/:block` | Adds a block or replaces its settings: `zone`, `base_c` (10), `cap_c` (30) and `frost_c` (0) |
 | `GET /blocks` | Lists the estate's blocks |
 | `POST /readings` | Takes a multipart form of CSV files, each in a field named after its block. A file has the columns `time` (RFC 3339, with an offset) and `temperature_c`. The reply lists its `conflicts` |
+| `DELETE /readings` | Removes the readings of a `block` for the instants `from` and `to`, and all between, and says how many it `removed` |
 | `POST /backfills` | Starts a backfill of `blocks` for the dates `from` and `to`, and all between |
 | `GET /backfills/:id` | Shows whether it's `running` or `done`, and how far it has got |
 | `GET /days?from=…&to=…` | Returns stored results as JSON. Add `&block=…` once or more for just those blocks |
@@ -58,6 +59,13 @@ an instant a temperature other than the stored one, or gives it two, the reply s
   other. Two that report at different instants are averaged, with no warning.
 - **A number that was cut short is stored as it stands.** A file's last row needs no line ending, so
   if a battery dies partway through writing 15.5, the reading may be 1.
+- **A logger's password can delete the estate or its readings,** since an estate is one account.
+
+To get rid of wrong readings, remove up to 366 days of them at a time. That leaves an ordinary gap,
+and the stored results stay as they are until you backfill those days again.
+
+    api /readings -X DELETE --json \
+      '{"block":"north","from":"2026-07-10T10:00:00+02:00","to":"2026-07-10T13:00:00+02:00"}'
 
 ## How a day is worked out
 

@@ -56,3 +56,8 @@ pub fn wait_until_done(estate: TestClient, id: Str) {
 pub fn backfill(estate: TestClient, blocks: List<Text>, from: Str, to: Str) {
   wait_until_done(estate, ask_for_backfill(estate, blocks, from, to).text_at("id"))
 }
+
+pub fn remove_readings(estate: TestClient, block: Str, from: Str, to: Str) -> Reply {
+  body = json.object().put("block", block).put("from", from).put("to", to).finish()
+  estate.call("DELETE", "/readings", body)
+}

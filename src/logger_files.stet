@@ -1,7 +1,7 @@
 // Reads a field logger's file, which is CSV with the columns `time` and `temperature_c`.
 import csv
 import time
-import ./weather { Celsius, Date, Degrees, Reading }
+import ./weather { Celsius, Degrees, Instant, Reading }
 
 const max_columns = 1_000
 
@@ -59,10 +59,7 @@ fn only_column(names: [Text], wanted: Str) -> Size? {
   if names.count(name => name == wanted) == 1 { names.find(wanted) } else { none }
 }
 
-fn parse_time(cell: Str) -> Moment? {
-  at = try time.parse(cell)
-  if Date.of(time.date(at)) is none { none } else { at }
-}
+pub fn parse_time(cell: Str) -> Instant? { Instant.of(try time.parse(cell)) }
 
 // Loggers often print more digits than they can measure, so this rounds to a hundredth.
 fn parse_temperature(cell: Str) -> Celsius? {

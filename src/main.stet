@@ -15,6 +15,7 @@ import ./access
 import ./accounts
 import ./backfills
 import ./blocks
+import ./removals
 import ./results
 import ./state { database }
 import ./uploads
@@ -32,6 +33,7 @@ fn add_routes(edit router: http.Router<Text>) {
   accounts.add_routes(edit router)
   blocks.add_routes(edit router)
   uploads.add_routes(edit router)
+  removals.add_routes(edit router)
   backfills.add_routes(edit router)
   results.add_routes(edit router)
   workers.start(edit router)

@@ -4,7 +4,8 @@ import server/request_search
 import server/scenarios { Reply, TestClient, anonymous, day, wait }
 import server/two_worlds
 import ./clients {
-  add_block, ask_for_backfill, backfill, log_in, logger_file, sign_up, steady, upload, with_server,
+  add_block, ask_for_backfill, backfill, log_in, logger_file, remove_readings, sign_up, steady,
+  upload, with_server,
 }
 
 fn set_up_estate(name: Str) -> Customer {
@@ -12,6 +13,8 @@ fn set_up_estate(name: Str) -> Customer {
   add_block(owner, "{name}-slope")
   file = logger_file("2026-04-01T00:00:00Z", steady(24, 12))
   expect upload(owner, [("{name}-slope", file)]).status() == 200
+  noon = "2026-04-01T12:00:00Z"
+  expect remove_readings(owner, "{name}-slope", noon, noon).status() == 200
   backfill(owner, ["{name}-slope"], "2026-04-01", "2026-04-02")
   for path in ["/days", "/days.csv"] {
     expect owner.get("{path}?from=2026-04-01&to=2026-04-02&block={name}-slope").status() == 200
@@ -37,6 +40,10 @@ fn read_days(client: TestClient, block: Str) {
   }
 }
 
+fn remove_noon(client: TestClient, block: Str) {
+  _ = remove_readings(client, block, "2026-04-01T12:00:00Z", "2026-04-01T12:00:00Z")
+}
+
 fn upload_and_backfill(client: TestClient, block: Str, temperatures: [Int?]) -> Reply {
   _ = upload(client, [(block, logger_file("2026-04-01T00:00:00Z", temperatures))])
   asked = ask_for_backfill(client, [block], "2026-04-01", "2026-04-01")
@@ -60,12 +67,14 @@ test "nobody else can tell that Ann has a block" with scenarios {
     for outsider in [bo, anonymous()] {
       _ = upload_and_backfill(outsider, "hidden", [12])
       read_days(outsider, "hidden")
+      remove_noon(outsider, "hidden")
     }
 
     // The name is still free for Bo, and then his requests work.
     add_block(bo, "hidden")
     expect upload_and_backfill(bo, "hidden", [12]).status() == 202
     read_days(bo, "hidden")
+    remove_noon(bo, "hidden")
   })
 }
 
@@ -87,6 +96,7 @@ test "nobody else can tell that Ann has readings, results or backfills" with sce
       read_days(outsider, "north")
       _ = upload_and_backfill(outsider, "north", [12])
       read_days(outsider, "north")
+      remove_noon(outsider, "north")
     }
   })
 }
