@@ -51,6 +51,7 @@ None.
   as they are when it's stored, and shows those settings.
 - A day that hasn't been backfilled has no row. One that was, with no readings, is incomplete, even if
   it's in the future.
+- An estate's uploads and removals go one at a time. One that waits a minute for its turn gets 503.
 - Backfills share four workers, of which an estate has at most two. A backfill's id is random.
 - Backfills aren't canceled and don't expire. Finished ones count toward the quota for good.
 - An estate is one account, which its managers and its loggers share, and anyone may sign up.

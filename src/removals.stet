@@ -7,12 +7,15 @@ import ./access
 import ./logger_files
 import ./readings
 import ./state { database }
+import ./turns
 import ./weather { Instant, Period }
 
 // A removal is made in one change, which other writers wait for.
 const max_period = 24h * 366
 
-pub fn add_routes(edit router: http.Router<Text>) { router.write("DELETE /readings", remove) }
+pub fn add_routes(edit router: http.Router<Text>) {
+  router.with(http.Options { time_limit: 2m }, group => group.write("DELETE /readings", remove))
+}
 
 data Unwanted is Json { block: Text, from: Text, to: Text }
 
@@ -20,10 +23,10 @@ data Removed is Json { removed: Int }
 
 fn remove(caller: SignedIn<Text>, request: Request, unwanted: Unwanted) -> Response {
   period = checked_period(instant("from", unwanted.from), instant("to", unwanted.to))
-  database.write(request, caller, (state, tx) => {
+  turns.in_turn(() => database.write(request, caller, (state, tx) => {
     removed = readings.remove(edit state, access.writer_for(tx), unwanted.block, period)
     http.json_of(200, Removed { removed })
-  })
+  }))
 }
 
 fn instant(field: Str, text: Str) -> Instant {

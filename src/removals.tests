@@ -1,5 +1,6 @@
 import tasks
-import server/scenarios { TestClient, anonymous, kill, start }
+import time
+import server/scenarios { TestClient, anonymous, kill, set_disk_fault, start, wait }
 import ./clients {
   add_block, ask_for_backfill, backfill, logger_file, remove_readings, sign_up, steady, upload,
   wait_until_done, with_server,
@@ -168,5 +169,34 @@ test "whatever fails, a removal is done whole or not at all, and one that's answ
     first = simulate(() => remove_readings(ann, "north", from, to))
     left = remove_readings(ann, "north", from, to).int_at("removed")
     expect left == 0 or (left == 72 and first.end is not :status(200))
+  })
+}
+
+test "an estate that floods the server with removals doesn't hold up a morning check"
+    with scenarios {
+  with_server(() => {
+    start_of_july = "2026-07-01T00:00:00Z"
+    ann = estate_with("ann", [("north", logger_file(start_of_july, steady(120, 5)))])
+    bo = estate_with("bo", [("north", logger_file(start_of_july, [5]))])
+    first = time.parse(start_of_july) else panic("that's a timestamp")
+    set_disk_fault(:slow(100ms))
+    (counts, _) = tasks.all(
+      () => tasks.map_index(120, hour => {
+        at = "{first + 1h * hour}"
+        remove_readings(ann, "north", at, at).int_at("removed")
+      }),
+      () => {
+        wait(1s)
+        night = logger_file("2027-02-28T00:00:00+01:00", steady(24, -1))
+        expect upload(bo.with_timeout(500ms), [("north", night)]).status() == 200
+        id = ask_for_backfill(bo.with_timeout(500ms), ["north"], "2027-02-28", "2027-02-28")
+          .text_at("id")
+        wait(500ms)
+        expect bo.get("/backfills/{id}").text_at("status") == "done"
+        expect stored(bo, "2027-02-28") == "measured 0.00 24 0 0"
+      },
+    )
+
+    expect counts.all(count => count == 1)
   })
 }

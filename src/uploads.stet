@@ -4,13 +4,13 @@ import error
 import json { Json }
 import multipart
 import server/http { Request, Response, SignedIn }
-import server/slots
 import server/verbs { Verbs }
 import ./access
 import ./conflicts { BlockConflicts }
 import ./logger_files
 import ./readings { Batch }
 import ./state { database }
+import ./turns
 
 // A batch is saved in one change, which other writers wait for. This is 27 years of one block.
 const max_block_days = 10_000
@@ -31,8 +31,6 @@ data Received is Json {
 // `file` counts from 1, since the files in a batch may share a name.
 data Refused is Json { error: Text, message: Text, file: Int, file_name: Text, line: Int? }
 
-// An estate's batches go one at a time, so that its history doesn't queue up ahead of other
-// writers.
 fn add_batch(caller: SignedIn<Text>, request: Request, form: multipart.Form) -> Response {
   error.check(not form.files.is_empty(), "The form has no files.", code: "no_files")
   error.check(
@@ -40,13 +38,7 @@ fn add_batch(caller: SignedIn<Text>, request: Request, form: multipart.Form) -> 
     "Each part of the form must be a file.",
     code: "not_a_file",
   )
-  slots.run_when_free(
-    "uploads",
-    () => 4,
-    1m,
-    max_per_tenant: 1,
-    () => receive(caller, request, form),
-  ) else fail error.unavailable("too many batches are waiting")
+  turns.in_turn(() => receive(caller, request, form))
 }
 
 // Either every file is saved, or none is.

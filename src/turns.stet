@@ -1,0 +1,11 @@
+// Has uploads and removals take turns, since each can keep the store's other writers waiting.
+import error
+import server/http { Response }
+import server/slots
+
+// An estate's go one at a time, so that its history doesn't queue up ahead of other writers. The
+// route needs a time limit that allows for a minute's wait.
+pub fn in_turn<E>(work: fn() -> Response fails E) -> Response {
+  slots.run_when_free("readings", () => 4, 1m, max_per_tenant: 1, work)
+    else fail error.unavailable("too many uploads and removals are waiting")
+}
