@@ -4,7 +4,7 @@ import time
 import zone { Zone }
 import server/private_rows { Private }
 import ./access { Viewer }
-import ./conflicts { Conflicts }
+import ./conflicts { Conflicts, is_counted }
 import ./state { DayOfReadings, DayKey, State, is_newer }
 import ./weather { Date, DateRange, Period, Reading }
 
@@ -60,6 +60,29 @@ pub fn save(edit state: State, viewer: Viewer, batch: Batch) -> Conflicts {
     }
   }
 
+  // It returns the batch's conflicts, and no other instants.
+  claim if succeeds {
+    every block: Text {
+      every at: Moment {
+        is_counted(result, block, at) == any date: time.Date {
+          is_conflict(stored_on(old state, viewer, block, date), listed(batch, (block, date)), at)
+        }
+      }
+    }
+  }
+
+  // No stored temperature is changed without its instant being counted.
+  claim if succeeds {
+    every key: (Text, time.Date) {
+      (block, date) = key
+      every at: Moment {
+        if latest_at(stored_on(old state, viewer, block, date), at) is some(was) {
+          stored_on(state, viewer, block, date).has(was) or is_counted(result, block, at)
+        }
+      }
+    }
+  }
+
   // Other estates wait for this, so its work is bounded, even if the batch is refused in the end.
   claim before merged(_, _) {
     merged.calls.sum(call => call.result?.readings.size else 0) <= 1_440_000
@@ -84,6 +107,19 @@ pub fn save(edit state: State, viewer: Viewer, batch: Batch) -> Conflicts {
           )
       } else {
         identical(state.readings.row(key), (old state).readings.row(key))
+      }
+    }
+
+    invariant every name: Text {
+      every at: Moment {
+        is_counted(conflicts, name, at) == any done: time.Date {
+          not _rest.has((name, done))
+            and is_conflict(
+              stored_on(old state, viewer, name, done),
+              listed(batch, (name, done)),
+              at,
+            )
+        }
       }
     }
 
@@ -347,12 +383,28 @@ spec fn is_row_for(row: [Reading], sent: [Reading]) -> Bool {
     and every reading: Reading { row.has(reading) == (latest_at(sent, reading.at) == reading) }
 }
 
+// Whether an instant is given a temperature, and has another too, either stored or arriving.
+spec fn is_conflict(stored: [Reading], arriving: [Reading], at: Moment) -> Bool {
+  any given in arriving {
+    given.at == at
+      and (arriving.any(other => other.at == at and other.temperature != given.temperature)
+        or (latest_at(stored, at) is some(was) and was.temperature != given.temperature))
+  }
+}
+
 // `conflicts` has an instant once for each time that its temperature changed.
 data Merged { readings: List<Reading>, conflicts: List<Moment> }
 
 // A later reading replaces an earlier one of the same instant, so a file can safely be sent again.
 fn merged(stored: [Reading], arriving: [Reading]) -> Merged {
   claim is_row_for(result.readings, stored + arriving)
+  claim every at: Moment {
+    result.conflicts.has(at) == is_conflict(stored, arriving, at)
+  }
+
+  claim every at: Moment {
+    if latest_at(stored, at) is some(was) { result.readings.has(was) or result.conflicts.has(at) }
+  }
 
   var latest = Map<Moment, Reading>(), conflicts = List<Moment>()
   for done, reading in stored {
@@ -363,6 +415,13 @@ fn merged(stored: [Reading], arriving: [Reading]) -> Merged {
 
   for done, reading in arriving {
     invariant every at: Moment { latest.get(at) == latest_at(stored + arriving[..done], at) }
+    invariant every at: Moment {
+      conflicts.has(at) == is_conflict(stored, arriving[..done], at)
+    }
+
+    invariant every at: Moment {
+      latest.get(at) == (latest_at(arriving[..done], at) else latest_at(stored, at))
+    }
 
     if latest.put(reading.at, reading) is some(replaced) and replaced != reading {
       conflicts.push(reading.at)
