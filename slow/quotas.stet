@@ -40,6 +40,12 @@ fn upload(estate: web.Client, block: Str, first: Int, count: Int) -> Int? {
   estate.send("/readings", request).status()
 }
 
+fn remove_first_day(estate: web.Client, block: Str) -> Int? {
+  at = "1970-01-01T00:00:00Z"
+  body = json.object().put("block", block).put("from", at).put("to", at).finish()
+  estate.send("/readings", web.Request { method: "DELETE", body: :json(body) }).status()
+}
+
 // Returns the status, after waiting for as long as too many backfills are unfinished.
 fn ask(estate: web.Client) -> Int? {
   body = `{"blocks":["0"],"from":"1970-01-01","to":"1970-01-01"}`
@@ -71,6 +77,10 @@ fn main() {
   check(upload(ann, "0", 0, 1) == 200, "a full estate couldn't correct a day")
   check(upload(bo, "0", 0, 1) == 200, "another estate's readings were refused")
   Console.print("5,000,000 days of readings were accepted, and no more")
+
+  check(remove_first_day(ann, "0") == 200, "a full estate couldn't remove a day")
+  check(upload(ann, "0", days_per_block, 1) == 200, "a removed day still counted")
+  check(upload(ann, "0", 0, 1) == 409, "a removed day made room for two")
 
   tasks.each_index(callers, _ => {
     for _ in 0..max_backfills / callers {

@@ -13,6 +13,7 @@ data Login is Json { name: Text, password: Text }
 data Joined is Json { token: Text }
 data Wanted is Json { blocks: List<Text>, from: Text, to: Text }
 data Backfill is Json { id: Text, status: Text }
+data Unwanted is Json { block: Text, from: Text, to: Text }
 
 const block_count = 40
 const days_in_decade = 3_653
@@ -61,14 +62,20 @@ fn logger_file(first_day: Int, days: Int, step: Duration, temperature: Str) -> T
   file
 }
 
-fn upload(estate: web.Client, block: Str, file: Str, expected_status: Int = 200) {
+fn upload(
+  estate: web.Client,
+  block: Str,
+  file: Str,
+  expected_status: Int = 200,
+) -> ignorable web.Response {
   form = multipart.encode([:file(block, "logger.csv", "text/csv", file)])
-  reply = estate.send("/readings", web.Request {
+  :response(reply) = estate.send("/readings", web.Request {
     method: "POST",
     body: :bytes(form.content_type, form.body),
-  })
+  }) else panic("a batch got no reply")
 
-  check(reply.status() == expected_status, "a batch got the wrong status")
+  check(reply.status == expected_status, "a batch got the wrong status")
+  reply
 }
 
 // A thousand full days are the most that one batch may add to.
@@ -76,6 +83,15 @@ fn check_full_days(estate: web.Client, block: Str) {
   for first_day in 0..1_000 by 200 { upload(estate, block, logger_file(first_day, 200, 1m, "5")) }
   upload(estate, block, logger_file(0, 1_000, 1h, "6"))
   upload(estate, block, logger_file(0, 1_001, 1h, "7"), expected_status: 413)
+
+  // This is nearly the most bytes too, and every row is a conflict.
+  reply = upload(estate, block, logger_file(0, 1_000, 5m, "8"))
+  check(
+    reply.json().at("conflicts").json()
+      == "[\{\"block\":\"{block}\",\"instants\":288000,"
+        + `"first":"2000-01-01T00:00:00Z","last":"2002-09-26T23:55:00Z"}]`,
+    "the largest batch's conflicts are wrong",
+  )
 }
 
 fn ask(estate: web.Client, wanted: Wanted) -> Text {
@@ -92,6 +108,35 @@ fn wait_until_done(estate: web.Client, id: Str) {
     check(Clock.monotonic() < deadline, "a backfill didn't finish")
     _ = tasks.sleep(10ms)
   }
+}
+
+fn remove(estate: web.Client, unwanted: Unwanted) -> Int {
+  request = web.Request { method: "DELETE", body: :json(json.encode(unwanted)) }
+  estate.request("/readings", request).json().at("removed").int()
+}
+
+// Removes the most that one request can, while another estate makes its morning check.
+fn check_largest_removal(estate: web.Client, other: web.Client, morning: Wanted) {
+  add_block(estate, "dense")
+  start_of_2024 = 8_766
+  for first_day in 0..366 by 122 {
+    upload(estate, "dense", logger_file(start_of_2024 + first_day, 122, 1m, "5"))
+  }
+
+  upload(estate, "dense", "time,temperature_c\n2025-01-01T00:00:00Z,5\n2025-01-01T00:01:00Z,5\n")
+  year = Unwanted { block: "dense", from: "2024-01-01T00:00:00Z", to: "2025-01-01T00:00:00Z" }
+  (removed, _) = tasks.all(
+    () => remove(estate, year),
+    () => {
+      asked = Clock.monotonic()
+      wait_until_done(other, ask(other, morning))
+      check(Clock.monotonic() - asked < 5s, "the morning check waited for another estate's removal")
+    },
+  )
+
+  check(removed == 527_041, "a year's removal took the wrong number of readings")
+  a_minute_on = Unwanted { ..year, from: "2024-01-01T00:01:00Z", to: "2025-01-01T00:01:00Z" }
+  check(remove(estate, a_minute_on) == 1, "a year's removal didn't leave one reading")
 }
 
 // For 40 blocks, this is the most days that a sheet may have.
@@ -111,9 +156,10 @@ fn main() {
   upload(bo, "valley", logger_file(0, 3_000, 1h, "-1"))
   check_full_days(ann, "block-1")
 
+  morning = Wanted { blocks: ["valley"], from: "2008-01-02", to: "2008-01-02" }
   decade = Wanted { blocks, from: "2008-01-01", to: "2017-12-31" }
   long = ask(ann, decade)
-  wait_until_done(bo, ask(bo, Wanted { blocks: ["valley"], from: "2008-01-02", to: "2008-01-02" }))
+  wait_until_done(bo, ask(bo, morning))
   check(sheet(bo).contains("valley,2008-01-02,measured,0.00,24,24,"), "the frost is wrong")
   check(not is_done(ann, long), "the morning check waited for another estate's ten years")
 
@@ -136,6 +182,8 @@ fn main() {
     ann.send("/days?from=2008-01-01&to=2009-05-15", web.Request {}).status() == 400,
     "a longer reply wasn't refused",
   )
+
+  check_largest_removal(ann, bo, morning)
 
   // On Windows, :term is a kill.
   stopped = exec.stop(server, :term, 10s)
