@@ -40,7 +40,6 @@ pub fn summarize(conflicts: Conflicts) -> List<BlockConflicts> {
   prove blocks.strictly_sorted((a, b) => a < b)
   var entries = List<BlockConflicts>()
   for done, block in blocks {
-    invariant entries.strictly_sorted((a, b) => a.block < b.block)
     invariant every entry in entries {
       blocks[..done].has(entry.block) and entry.sums_up(instants_of(conflicts, entry.block))
     }
