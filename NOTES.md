@@ -37,6 +37,8 @@ None.
 - A conflict is an instant of one block that a batch gives a temperature, and that has two or more
   different ones after rounding, counting the stored one and all the batch's rows for that block.
   Blank rows don't count. The reply lists each block that has any, in order of name.
+- Conflicts are only reported in that reply, and aren't stored. If it's lost, sending the batch again
+  doesn't show what the first try overwrote.
 - A removal takes a block's readings from one instant to another, including both, and leaves an
   ordinary gap. The second may be from 0 to 366 days of 24 hours after the first. A refusal removes
   nothing.

@@ -104,16 +104,23 @@ They say what a call does if it succeeds. That valid requests are accepted is on
 - A file's readings are saved under their own block and date, and no other day's readings change.
 - What's kept for a date is the last reading that was sent for each instant. So the order, the split
   into batches and any repeats make no difference, unless one instant is given two temperatures.
+- Saving a batch finds its conflicts and no other instants, and never changes a stored temperature
+  without counting that instant. The list that's made of them has each block that has any, in order
+  of name, with the right number, first and last.
+- A removal takes just that block's readings for its period, and returns their number. What it leaves
+  of a day is what the day would hold if they had never been sent, and a day that it empties has no
+  row to count toward the quota. It changes no stored result.
 - Each slice of a backfill has its next hundred days, or all that are left. Saving it moves the
   backfill on by that many, and changes no other day's result.
 - No route or job can change a block's settings or readings without raising its revision.
 - Each result that a slice saves is the one for its block's settings and readings at that moment,
-  even if they changed after the slice was worked out.
+  even if they were changed or removed after the slice was worked out.
 
 The last of those rests on three things that are only tested: that the walk through the store finds
 just a block's readings for the dates around a day, that no zone is more than a day away from UTC,
 and that each slice is saved once, to the backfill that it was worked out for. The steps are proved
-one by one. That the routes and the workers join them up is tested, with shuffled uploads.
+one by one. That the routes and the workers join them up is tested, with shuffled uploads, and
+with uploads, removals and backfills that race.
 
 **Proved of estates:**
 - A change only edits the rows of the estate that it's made for, and a request only opens the
@@ -122,11 +129,13 @@ one by one. That the routes and the workers join them up is tested, with shuffle
   refuses. This trusts the handler to pass on the caller, and says nothing of timing.
 - Saving a batch, which other estates' writes wait for, stops once it has gone through more than
   1,440,000 readings, stored or new. How long that takes is only measured.
+- A removal is refused, and changes nothing, unless the block is the estate's own.
 - The check of a list of blocks passes exactly when they're all the estate's own. That backfills and
   queries use it is only tested.
 
 **Only tested:**
 - Reading files, finding the stored results for a query, and writing the JSON and the sheet.
+- Reading a removal's `from` and `to`, and refusing a period that's backward or too long.
 - How many days a backfill has in all, and so that it's only shown as `done` once it has covered
   every block and date.
 - That no other reply depends on whether another estate has blocks, readings, results or backfills.
@@ -136,7 +145,10 @@ one by one. That the routes and the workers join them up is tested, with shuffle
   backfill. On four cores, ten years of 500 blocks took 47 s, and another estate's checks meanwhile
   took at most 53 ms. Uploads cost others more: while four estates kept sending the costliest
   batches, a check of 499 blocks took up to 3 s, and not its usual 0.07 s.
-- That an accepted backfill finishes despite crashes and disk faults.
+- That removals don't stall a morning check. The largest takes about 0.2 s. While four estates each
+  sent 25 of those at once, uploading and backfilling one block's night took at most 0.5 s.
+- That an accepted backfill finishes despite crashes and disk faults, and that a removal is done
+  whole or not at all.
 
 **Checked as the server runs:** the limits in NOTES.md. The tests try the quotas of readings and
 backfills at a small size, and don't reach the limit on sessions. This fills both quotas in the
