@@ -11,13 +11,18 @@ None.
 5. Backfilling the same readings twice stores identical results, in whatever order they arrived,
    unless one instant was given two temperatures.
 6. Another estate's ten years, whether it's uploading, removing or backfilling them, don't stall my
-   morning frost check.
+   morning frost check. Nor do its season totals.
 7. No other estate can see or change my blocks, readings or results.
 8. Any change to a block's settings or readings raises its revision, so that a slice of a backfill
    that was worked out before the change can't overwrite newer results.
 9. An upload never changes a stored temperature without its reply counting that instant.
 10. Every result that's stored after a removal was answered, even by a backfill that was already
     running, is what it would be if just those readings had never been sent.
+11. Readings for missing hours, whatever their temperatures, can only narrow a range once they're
+    backfilled. If nothing else has changed, no low falls and no high rises, so the final total lies
+    within the range that was shown.
+12. A season's total counts each date once, and never mixes results from different zones, bases or
+    caps.
 
 ## Other rules
 - Temperatures are in Celsius, from -90 to 70, and dates are from 1970 to 2099.
@@ -53,16 +58,24 @@ None.
   as they are when it's stored, and shows those settings.
 - A day that hasn't been backfilled has no row. One that was, with no readings, is incomplete, even if
   it's in the future.
+- A block has up to 10 targets, from 0.01 to 99,999.99 degree days with at most two decimals. Their
+  names are distinct, and follow the rules for a block's. A `PUT` without `targets` leaves it none.
+- An incomplete day's low and high are each rounded from its hours, as degree days are. A season adds
+  up the rounded figures.
+- A result is outdated only while its zone's name, base or cap differs from the block's, so putting
+  those back makes it good again. Two names for one zone count as different. An incomplete day that
+  was stored before there were seasons is outdated until it's backfilled again.
 - An estate's uploads and removals go one at a time. One that waits a minute for its turn gets 503.
 - Backfills share four workers, of which an estate has at most two. A backfill's id is random.
 - Backfills aren't canceled and don't expire. Finished ones count toward the quota for good.
 - An estate is one account, which its managers and its loggers share, and anyone may sign up.
-- A block's name is 1 to 64 of a-z, 0-9, - and _. The sheet puts a ' before names such as 3-4 and
-  007, but not before mar12 or block-1.
+- A block's name is 1 to 64 of a-z, 0-9, - and _. Both sheets put a ' before names such as 3-4
+  and 007, but not before mar12 or block-1.
 - An estate may have 500 blocks, 5,000,000 days of readings over all its blocks, 1,440 readings in a
   block's UTC day, 1,000,000 backfills of which 100 are unfinished, and 128 requests open at once.
   Its 2,001st session ends the one that was used least recently.
 - A batch may have 8 MiB, 1,000 files and 10,000 days over all its blocks, and a file 1,000 columns.
   The UTC days that it adds to may hold 1,440,000 readings in all, counting its own. That's 1,000
   full days, or over ten years of a reading every five minutes. A larger one has to be split.
-- JSON may be asked for 20,000 days over all the blocks, and a sheet for 200,000.
+- `GET /days` may be asked for 20,000 days over all the blocks, and its sheet for 200,000.
+- A season may be asked for 366 dates, however many blocks it has.
