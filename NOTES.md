@@ -60,6 +60,7 @@ None.
   it's in the future.
 - A block has up to 10 targets, from 0.01 to 99,999.99 degree days with at most two decimals. Their
   names are distinct, and follow the rules for a block's. A `PUT` without `targets` leaves it none.
+- A target's degree days may be sent in quotes, as a threshold may.
 - An incomplete day's low and high are each rounded from its hours, as degree days are. A season adds
   up the rounded figures.
 - A result is outdated only while its zone's name, base or cap differs from the block's, so putting

@@ -38,7 +38,7 @@ That gives:
 |-|-|
 | `POST /join`, `POST /login` | Take a `name` and a `password`, and return a `token` that lasts 30 days |
 | `POST /logout`, `DELETE /me` | End the session, or delete the estate and its data (send the `password`) |
-| `PUT /blocks/:block` | Adds a block or replaces its settings: `zone`, `base_c` (10), `cap_c` (30) and `frost_c` (0) |
+| `PUT /blocks/:block` | Adds a block or replaces its settings: `zone`, `base_c` (10), `cap_c` (30), `frost_c` (0) and `targets` (none) |
 | `GET /blocks` | Lists the estate's blocks |
 | `POST /readings` | Takes a multipart form of CSV files, each in a field named after its block. A file has the columns `time` (RFC 3339, with an offset) and `temperature_c`. The reply lists its `conflicts` |
 | `DELETE /readings` | Removes the readings of a `block` for the instants `from` and `to`, and all between, and says how many it `removed` |

@@ -6,7 +6,7 @@ import server/http { Request, Response, SignedIn }
 import server/private_rows { Private }
 import server/verbs { Verbs }
 import ./access
-import ./state { Block, BlockName, Settings, database }
+import ./state { Block, BlockName, Settings, Targets, database }
 import ./weather { Celsius, Thresholds }
 
 pub fn add_routes(edit router: http.Router<Text>) {
@@ -20,11 +20,19 @@ data BlockReply is Json {
   base_c: Celsius,
   cap_c: Celsius,
   frost_c: Celsius,
+  targets: Targets,
 }
 
-fn BlockReply.new(block: Str, settings: Settings) -> BlockReply {
-  Thresholds { base, cap, frost } = settings.thresholds
-  BlockReply { block, zone: settings.zone, base_c: base, cap_c: cap, frost_c: frost }
+fn BlockReply.new(name: Str, block: Block) -> BlockReply {
+  Thresholds { base, cap, frost } = block.settings.thresholds
+  BlockReply {
+    block: name,
+    zone: block.settings.zone,
+    base_c: base,
+    cap_c: cap,
+    frost_c: frost,
+    targets: block.targets,
+  }
 }
 
 data BlocksReply is Json { blocks: List<BlockReply> }
@@ -33,9 +41,7 @@ fn list(caller: SignedIn<Text>, request: Request) -> BlocksReply {
   database.read(request, state => {
     viewer = access.viewer_for(caller)
     rows = state.blocks.all().under(viewer.estate()).to_list()
-    BlocksReply {
-      blocks: rows.map((((_, name), row)) => BlockReply(name, viewer.open(row).settings)),
-    }
+    BlocksReply { blocks: rows.map((((_, name), row)) => BlockReply(name, viewer.open(row))) }
   })
 }
 
@@ -44,6 +50,7 @@ data WantedSettings is Json {
   base_c: Celsius = 10,
   cap_c: Celsius = 30,
   frost_c: Celsius = 0,
+  targets: Targets = [],
 }
 
 fn WantedSettings.checked(self) -> Settings {
@@ -52,10 +59,14 @@ fn WantedSettings.checked(self) -> Settings {
     fail error.with_field(error.bad_request("must be above base_c"), "cap_c")
   }
 
+  if Set.of(@targets.map(target => target.name)).size < @targets.size {
+    fail error.with_field(error.bad_request("must have distinct names"), "targets")
+  }
+
   Settings { zone: @zone, thresholds: Thresholds { base: @base_c, cap: @cap_c, frost: @frost_c } }
 }
 
-// Adds a block, or replaces its settings.
+// Adds a block, or replaces its settings and targets.
 fn save(caller: SignedIn<Text>, request: Request, block: Str, wanted: WantedSettings) -> Response {
   name = error.check_field("block", BlockName.of(block), "must be 1 to 64 of a-z, 0-9, - and _")
   settings = wanted.checked()
@@ -67,7 +78,8 @@ fn save(caller: SignedIn<Text>, request: Request, block: Str, wanted: WantedSett
       0
     }
 
-    state.blocks.put(key, Private(tx.user_id, Block { settings, revision }))
-    http.json_of(200, BlockReply(name, settings))
+    saved = Block { settings, revision, targets: wanted.targets }
+    state.blocks.put(key, Private(tx.user_id, saved))
+    http.json_of(200, BlockReply(name, saved))
   })
 }

@@ -7,7 +7,7 @@ import server/private_rows { Private }
 import server/saved_state { Tx }
 import server/store
 import ./access { Viewer }
-import ./totals { Totals }
+import ./totals { DegreeDays, Totals }
 import ./weather { DateRange, Reading, Thresholds }
 
 // How much one estate may store.
@@ -25,9 +25,17 @@ pub type BlockName = Text
 // What a block's days are worked out with. `zone` is a name that tzdata has.
 pub data Settings { zone: Text, thresholds: Thresholds }
 
+pub type TargetHeat = DegreeDays where 0.01 <= it <= 99_999.99
+
+// A heat total that a manager is waiting for, such as the one for harvest.
+pub data Target { name: BlockName, degree_days: TargetHeat }
+pub Target is Json
+
+pub type Targets = List<Target> where it.size <= 10, "can have at most 10 targets"
+
 // `State.rules` has any change to a block's settings or readings raise its revision. That's how a
 // backfill knows that what it has just worked out is out of date.
-pub data Block { settings: Settings, revision: Int }
+pub data Block { settings: Settings, revision: Int, targets: Targets = [] }
 
 // One a minute, in order of time.
 pub type DayOfReadings = List<Reading> where it.size <= 1_440
