@@ -1,5 +1,6 @@
 import random
 import tzdata
+import ./totals { Range }
 
 const usual = Thresholds { base: 10, cap: 30, frost: 0 }
 
@@ -72,6 +73,11 @@ test "an hour with several readings has their mean" {
     == 1
 }
 
+test "an incomplete day's range counts its estimates, and all of its 25 hours" {
+  readings = hourly("2026-10-25T01:00:00+02:00", 1, 8) + hourly("2026-10-25T12:00:00+01:00", 1, 32)
+  expect day_in("Europe/Paris", "2026-10-25", readings).range() == Range { low: 5.2, high: 14.8 }
+}
+
 type Temperature = Int where -10 <= it <= 45
 type Minute = Int where -120 <= it < 26 * 60
 
@@ -128,8 +134,13 @@ test "any day agrees with a plain version, in any order of readings" (
 
   // The program rounds an hour's mean down to a hundredth, and then an estimate.
   expect known.count(t => t < -0.000001) <= totals.frost_hours <= known.count(t => t < 0.01)
+  exact = known.sum(t => t.clamp(10.0, 30.0) - 10.0) / F64(hour_count)
   if totals.degree_days is some(degree_days) {
-    exact = known.sum(t => t.clamp(10.0, 30.0) - 10.0) / F64(hour_count)
     expect exact - 0.025 <= F64(degree_days) <= exact + 0.0051
   }
+
+  range = totals.range() else panic("a day that was just worked out has a range")
+  at_the_cap = exact + 20.0 * F64(hour_count - known.size) / F64(hour_count)
+  expect exact - 0.025 <= F64(range.low) <= exact + 0.0051
+  expect at_the_cap - 0.025 <= F64(range.high) <= at_the_cap + 0.0051
 }

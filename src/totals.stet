@@ -1,11 +1,14 @@
 // Adds up a day's hours into degree days and frost hours.
 import server/store
 import ./hours { Hour }
-import ./weather { Thresholds }
+import ./weather { Celsius, Thresholds }
 
 pub type DegreeDays = Decimal(2)
 
 pub type Status = measured | estimated | incomplete
+
+// The least and the most that some degree days can be.
+pub data Range { low: DegreeDays, high: DegreeDays }
 
 // Only this module can make one, so every stored day keeps the claims below.
 pub type Totals {
@@ -15,6 +18,9 @@ pub type Totals {
   pub readonly missing_hours: Size,
   pub readonly degree_days: DegreeDays?,
   pub readonly frost_hours: Size,
+
+  // Only an incomplete day has this, and not if it was stored before there were seasons.
+  pub readonly incomplete_range: Range? = none,
 }
   // Degree days are between zero and the cap minus the base.
   claim if @degree_days is some(warmth) {
@@ -24,6 +30,10 @@ pub type Totals {
   claim (@degree_days is none) == (@missing_hours > 0)
   // Frost hours never exceed the day's hours, even leaving out the missing ones.
   claim @frost_hours <= @hours - @missing_hours
+  // A range keeps the same limits as degree days.
+  claim if @incomplete_range is some(range) {
+    0 <= range.low.units <= range.high.units <= @thresholds.cap.units - @thresholds.base.units
+  }
 
 pub Totals is store.Row
 
@@ -48,12 +58,20 @@ pub fn Totals.known_frost_hours(self) -> Size? {
   if @missing_hours > 0 and @missing_hours == @hours { none } else { @frost_hours }
 }
 
+// Returns none for an incomplete day that was stored without a range.
+pub fn Totals.range(self) -> Range? {
+  warmth = @degree_days else return @incomplete_range
+  Range { low: warmth, high: warmth }
+}
+
 // These say what a day's figures are, for claims. They share no code with what they check.
-spec fn exact_warmth(hour: Hour, thresholds: Thresholds) -> Int {
-  match hour {
-    :measured(t) | :estimated(t) => max(min(t, thresholds.cap).units - thresholds.base.units, 0)
-    :missing => 0
+spec fn exact_warmth(hour: Hour, thresholds: Thresholds, if_missing: Celsius) -> Int {
+  temperature = match hour {
+    :measured(t) | :estimated(t) => t
+    :missing => if_missing
   }
+
+  max(min(temperature, thresholds.cap).units - thresholds.base.units, 0)
 }
 
 spec fn is_frost_hour(hour: Hour, thresholds: Thresholds) -> Bool {
@@ -69,9 +87,18 @@ spec fn is_nearest(average: Int, total: Int, count: Int) -> Bool {
   -count <= twice_the_error <= count and (-count < twice_the_error < count or average % 2 == 0)
 }
 
-spec fn is_average_warmth(average: DegreeDays, hours: [Hour], thresholds: Thresholds) -> Bool {
+spec fn is_average_warmth(
+  average: DegreeDays,
+  hours: [Hour],
+  thresholds: Thresholds,
+  if_missing: Celsius,
+) -> Bool {
   if hours.is_empty() { return average == 0 }
-  is_nearest(average.units, hours.sum(hour => exact_warmth(hour, thresholds)), hours.size)
+  is_nearest(
+    average.units,
+    hours.sum(hour => exact_warmth(hour, thresholds, if_missing)),
+    hours.size,
+  )
 }
 
 // Whether every one of these figures is right for these hours.
@@ -82,26 +109,31 @@ pub spec fn Totals.are_for(self, hours: [Hour], thresholds: Thresholds) -> Bool 
     and @missing_hours == hours.count(hour => hour is :missing)
     and @frost_hours == hours.count(hour => is_frost_hour(hour, thresholds))
     and if @degree_days is some(average) {
-      @missing_hours == 0 and is_average_warmth(average, hours, thresholds)
+      @missing_hours == 0
+        and is_average_warmth(average, hours, thresholds, thresholds.base)
+        and @incomplete_range is none
     } else {
       @missing_hours > 0
+        and @incomplete_range is some(range)
+        and is_average_warmth(range.low, hours, thresholds, thresholds.base)
+        and is_average_warmth(range.high, hours, thresholds, thresholds.cap)
     }
 }
 
 // How far an hour is above the base, up to the cap, in hundredths of a degree.
-fn warmth(hour: Hour, thresholds: Thresholds) -> Int {
-  temperature = hour.temperature() else return 0
+fn warmth(temperature: Celsius, thresholds: Thresholds) -> Int {
   temperature.units.clamp(thresholds.base.units, thresholds.cap.units) - thresholds.base.units
 }
 
 // The average warmth of the hours, to the nearest hundredth. So a day of 25 hours can't gain more
 // than any other.
-fn degree_days(hours: [Hour], thresholds: Thresholds) -> DegreeDays {
+fn degree_days(hours: [Hour], thresholds: Thresholds, if_missing: Celsius) -> DegreeDays {
   claim 0 <= result.units <= thresholds.cap.units - thresholds.base.units
-  claim is_average_warmth(result, hours, thresholds)
+  claim is_average_warmth(result, hours, thresholds, if_missing)
 
   if hours.is_empty() { return 0 }  // A zone that crosses the date line may skip a whole day.
-  DegreeDays.units(hours.sum(hour => warmth(hour, thresholds))).div(hours.size, :half_even)
+  total = hours.sum(hour => warmth(hour.temperature() else if_missing, thresholds))
+  DegreeDays.units(total).div(hours.size, :half_even)
 }
 
 pub fn add_up(hours: [Hour], thresholds: Thresholds) -> Totals {
@@ -119,12 +151,18 @@ pub fn add_up(hours: [Hour], thresholds: Thresholds) -> Totals {
   }
 
   missing_hours = hours.count(hour => hour is :missing)
+  low = degree_days(hours, thresholds, if_missing: thresholds.base)
   Totals {
     thresholds,
     hours: hours.size,
     estimated_hours: hours.count(hour => hour is :estimated(_)),
     missing_hours,
-    degree_days: if missing_hours == 0 { degree_days(hours, thresholds) } else { none },
+    degree_days: if missing_hours == 0 { low } else { none },
     frost_hours: hours.count(hour => hour.temperature() is some(t) and t < thresholds.frost),
+    incomplete_range: if missing_hours == 0 {
+      none
+    } else {
+      Range { low, high: degree_days(hours, thresholds, if_missing: thresholds.cap) }
+    },
   }
 }

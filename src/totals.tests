@@ -35,3 +35,20 @@ test "a day that the calendar skipped adds nothing" {
   totals = add_up([], usual)
   expect totals.degree_days == 0 and totals.known_frost_hours() == 0
 }
+
+test "a complete day's range is just its degree days" {
+  expect add_up([:measured(12), :estimated(14)], usual).range() == Range { low: 3, high: 3 }
+  expect add_up([], usual).range() == Range { low: 0, high: 0 }
+}
+
+test "an incomplete day ranges from its missing hours at the base to them at the cap" {
+  expect add_up([:missing, :measured(4), :estimated(18), :measured(32)], usual).range()
+    == Range { low: 7, high: 12 }
+  expect add_up([:missing, :missing], usual).range() == Range { low: 0, high: 20 }
+}
+
+test "each end of a range is rounded by itself" {
+  // Adding a rounded 6.67 to the low would give 7.34.
+  expect add_up([:measured(12), :measured(10), :missing], usual).range()
+    == Range { low: 0.67, high: 7.33 }
+}
