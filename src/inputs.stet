@@ -1,5 +1,6 @@
 // Checks the blocks and dates that a request asks about.
 import error
+import server/http
 import ./access { Viewer }
 import ./state { State }
 import ./weather { Date, DateRange }
@@ -30,4 +31,13 @@ pub fn blocks(state: State, viewer: Viewer, names: [Text]) -> List<Text> {
   }
 
   Set.of(names).keys().sorted()
+}
+
+// What a request for results or for a season asks about.
+pub data Query is http.Query { from: Date, to: Date, block: List<Text> = [] }
+
+// The blocks that were named, or else all of the estate's, in order of name.
+pub fn Query.blocks(self, state: State, viewer: Viewer) -> List<Text> {
+  if not @block.is_empty() { return blocks(state, viewer, @block) }
+  state.blocks.all().under(viewer.estate()).keys().map(((_, name)) => name)
 }

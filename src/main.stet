@@ -17,6 +17,7 @@ import ./backfills
 import ./blocks
 import ./removals
 import ./results
+import ./seasons
 import ./state { database }
 import ./uploads
 import ./workers { Workers }
@@ -36,6 +37,7 @@ fn add_routes(edit router: http.Router<Text>) {
   removals.add_routes(edit router)
   backfills.add_routes(edit router)
   results.add_routes(edit router)
+  seasons.add_routes(edit router)
   workers.start(edit router)
   router.health("/healthz", () => true)
 }

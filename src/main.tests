@@ -8,6 +8,8 @@ import ./clients {
   upload, with_server,
 }
 
+const result_paths: List<Text> = ["/days", "/days.csv", "/season"]
+
 fn set_up_estate(name: Str) -> Customer {
   (owner, spare) = (sign_up(name), log_in(name))
   add_block(owner, "{name}-slope")
@@ -16,7 +18,7 @@ fn set_up_estate(name: Str) -> Customer {
   noon = "2026-04-01T12:00:00Z"
   expect remove_readings(owner, "{name}-slope", noon, noon).status() == 200
   backfill(owner, ["{name}-slope"], "2026-04-01", "2026-04-02")
-  for path in ["/days", "/days.csv"] {
+  for path in result_paths {
     expect owner.get("{path}?from=2026-04-01&to=2026-04-02&block={name}-slope").status() == 200
   }
 
@@ -35,7 +37,7 @@ test "no sequence of requests breaks a rule" (seed: request_search.Seed) with sc
 }
 
 fn read_days(client: TestClient, block: Str) {
-  for path in ["/days", "/days.csv"] {
+  for path in result_paths {
     _ = client.get("{path}?from=2026-04-01&to=2026-04-01&block={block}")
   }
 }
@@ -51,28 +53,32 @@ fn upload_and_backfill(client: TestClient, block: Str, temperatures: [Int?]) -> 
   asked
 }
 
+// Its degree days and its range are all 10.00, as the base is, so it adds few words to a scene.
+fn mild_day() -> List<Int?> { steady(24, 20) }
+
 // These two run in two worlds, and Ann has her secret in only one. They fail if Bo or a guest is
 // sent anything different. They try the scene's words in every combination of a query's inputs, so
-// one scene with both secrets would be too large.
+// one scene with both secrets, or both outsiders, would be too large.
 test "nobody else can tell that Ann has a block" with scenarios {
   set_time_limit(5m)
+  is_guest = each(false, true)
   two_worlds.run(with_server, worlds => {
     (ann, bo) = (sign_up("ann"), sign_up("bo"))
+    outsider = if is_guest { anonymous() } else { copy bo }
     _ = worlds.secretly(
       owner: ann,
-      outsiders: [bo, anonymous()],
+      outsiders: [outsider],
       () => ann.put("/blocks/hidden", `{"zone":"UTC"}`),
     )
 
-    for outsider in [bo, anonymous()] {
-      _ = upload_and_backfill(outsider, "hidden", [12])
-      read_days(outsider, "hidden")
-      remove_noon(outsider, "hidden")
-    }
+    _ = upload_and_backfill(outsider, "hidden", mild_day())
+    read_days(outsider, "hidden")
+    remove_noon(outsider, "hidden")
+    if is_guest { return }
 
     // The name is still free for Bo, and then his requests work.
     add_block(bo, "hidden")
-    expect upload_and_backfill(bo, "hidden", [12]).status() == 202
+    expect upload_and_backfill(bo, "hidden", mild_day()).status() == 202
     read_days(bo, "hidden")
     remove_noon(bo, "hidden")
   })
@@ -80,24 +86,24 @@ test "nobody else can tell that Ann has a block" with scenarios {
 
 test "nobody else can tell that Ann has readings, results or backfills" with scenarios {
   set_time_limit(5m)
+  is_guest = each(false, true)
   two_worlds.run(with_server, worlds => {
     (ann, bo) = (sign_up("ann"), sign_up("bo"))
+    outsider = if is_guest { anonymous() } else { copy bo }
 
     // Their blocks have one name, so that each of Bo's requests has something of Ann's to find.
     for estate in [ann, bo] { add_block(estate, "north") }
-    asked = worlds.secretly(owner: ann, outsiders: [bo, anonymous()], () => {
+    asked = worlds.secretly(owner: ann, outsiders: [outsider], () => {
       reply = upload_and_backfill(ann, "north", steady(24, -3))
       expect ann.get("/days?from=2026-04-01&to=2026-04-01").int_at("days.0.frost_hours") == 24
       reply
     })
 
-    for outsider in [bo, anonymous()] {
-      _ = outsider.get("/backfills/{asked.text_at("id")}")
-      read_days(outsider, "north")
-      _ = upload_and_backfill(outsider, "north", [12])
-      read_days(outsider, "north")
-      remove_noon(outsider, "north")
-    }
+    _ = outsider.get("/backfills/{asked.text_at("id")}")
+    read_days(outsider, "north")
+    _ = upload_and_backfill(outsider, "north", mild_day())
+    read_days(outsider, "north")
+    remove_noon(outsider, "north")
   })
 }
 

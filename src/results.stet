@@ -7,10 +7,10 @@ import server/http { Request, Response, SignedIn }
 import server/sheets
 import server/verbs { Verbs }
 import ./access { Viewer }
-import ./inputs
+import ./inputs { Query }
 import ./state { DayResult, State, database }
 import ./totals { DegreeDays, Status }
-import ./weather { Celsius, Date }
+import ./weather { Celsius }
 
 // These count each block's days. A sheet's is a year of the most blocks that an estate can have.
 const max_json_days = 20_000
@@ -78,18 +78,10 @@ fn Row.new(block: Str, date: time.Date, day: DayResult) -> Row {
   }
 }
 
-data Wanted is http.Query { from: Date, to: Date, block: List<Text> = [] }
-
-// The blocks that were named, or else all of the estate's.
-fn Wanted.blocks(self, state: State, viewer: Viewer) -> List<Text> {
-  if not @block.is_empty() { return inputs.blocks(state, viewer, @block) }
-  state.blocks.all().under(viewer.estate()).keys().map(((_, name)) => name)
-}
-
 // Returns the rows in order of block and then date.
-fn Wanted.rows(self, state: State, viewer: Viewer, max_days: Int) -> List<Row> {
-  dates = inputs.date_range(@from, @to)
-  blocks = @blocks(state, viewer)
+fn find_rows(wanted: Query, state: State, viewer: Viewer, max_days: Int) -> List<Row> {
+  dates = inputs.date_range(wanted.from, wanted.to)
+  blocks = wanted.blocks(state, viewer)
   error.check(
     blocks.size * dates.size() <= max_days,
     "That's more than {max_days} days, over all the blocks.",
@@ -110,18 +102,18 @@ fn Wanted.rows(self, state: State, viewer: Viewer, max_days: Int) -> List<Row> {
 
 data DaysReply is Json { days: List<Row> }
 
-fn list(caller: SignedIn<Text>, request: Request, wanted: Wanted) -> DaysReply {
+fn list(caller: SignedIn<Text>, request: Request, wanted: Query) -> DaysReply {
   database.read(request, state => {
-    DaysReply { days: wanted.rows(state, access.viewer_for(caller), max_json_days) }
+    DaysReply { days: find_rows(wanted, state, access.viewer_for(caller), max_json_days) }
   })
 }
 
-fn download(caller: SignedIn<Text>, request: Request, wanted: Wanted) -> Response {
+fn download(caller: SignedIn<Text>, request: Request, wanted: Query) -> Response {
   database.read(request, state => {
     // With :words, a block called 3-4 isn't shown as a date.
     var sheet = csv.Writer.for_people(',', [:words])
     sheet.write_header<Row>()
-    for row in wanted.rows(state, access.viewer_for(caller), max_sheet_days) {
+    for row in find_rows(wanted, state, access.viewer_for(caller), max_sheet_days) {
       sheet.write_record(row) catch _ { panic("a Row fits its own header") }
     }
 
