@@ -47,6 +47,7 @@ That gives:
 | `GET /days?from=…&to=…` | Returns stored results as JSON. Add `&block=…` once or more for just those blocks |
 | `GET /days.csv?from=…&to=…` | The same, as a sheet |
 | `GET /season?from=…&to=…` | Adds up each block's degree days over as many as 366 dates, and says when its targets were reached. It takes `block` too |
+| `GET /season.csv?from=…&to=…` | A sheet of the same season, with each date's range and the running totals |
 | `GET /healthz` | Says that the server is ready |
 
 ## Overwritten and wrong readings

@@ -8,7 +8,7 @@ import ./clients {
   upload, with_server,
 }
 
-const result_paths: List<Text> = ["/days", "/days.csv", "/season"]
+const result_paths: List<Text> = ["/days", "/days.csv", "/season", "/season.csv"]
 
 fn set_up_estate(name: Str) -> Customer {
   (owner, spare) = (sign_up(name), log_in(name))

@@ -1,10 +1,12 @@
 // The routes that show a season's heat totals. They store nothing.
+import csv
 import error
 import json { Json }
-import server/http { Request, SignedIn }
+import server/http { Request, Response, SignedIn }
+import server/sheets
 import server/verbs { Verbs }
 import ./access { Viewer }
-import ./heat { Day }
+import ./heat { Day, Status }
 import ./inputs { Query }
 import ./state { State, Target, database }
 import ./totals { DegreeDays }
@@ -14,7 +16,10 @@ const max_dates = 366
 
 pub fn add_routes(edit router: http.Router<Text>) {
   // With a time limit, a large estate's season may go on while its core serves other requests.
-  router.with(http.Options { time_limit: 1m }, group => group.read("GET /season", show))
+  router.with(http.Options { time_limit: 1m }, group => {
+    group.read("GET /season", show)
+    group.read("GET /season.csv", download)
+  })
 }
 
 // Returns the blocks and the dates. It refuses a query in the same order as GET /days does.
@@ -78,5 +83,47 @@ fn show(caller: SignedIn<Text>, request: Request, wanted: Query) -> SeasonReply 
         Summary(name, heat.season(state, viewer, name, dates), targets)
       }),
     }
+  })
+}
+
+data Row {
+  block: Text,
+  date: Date,
+  status: Status,
+  low: DegreeDays,
+  high: DegreeDays,
+  total_low: DegreeDays,
+  total_high: DegreeDays,
+}
+
+Row is csv.Csv
+
+fn Row.new(block: Str, day: Day) -> Row {
+  Row {
+    block,
+    date: day.date,
+    status: day.gain.status,
+    low: day.gain.range.low,
+    high: day.gain.range.high,
+    total_low: day.total.low,
+    total_high: day.total.high,
+  }
+}
+
+fn download(caller: SignedIn<Text>, request: Request, wanted: Query) -> Response {
+  database.read(request, state => {
+    viewer = access.viewer_for(caller)
+    (blocks, dates) = checked(wanted, state, viewer)
+
+    // With :words, a block called 3-4 isn't shown as a date.
+    var sheet = csv.Writer.for_people(',', [:words])
+    sheet.write_header<Row>()
+    for name in blocks {
+      for day in heat.season(state, viewer, name, dates) {
+        sheet.write_record(Row(name, day)) catch _ { panic("a Row fits its own header") }
+      }
+    }
+
+    sheets.download("season-{dates.from}-to-{dates.to}.csv", sheet)
   })
 }

@@ -1,10 +1,13 @@
+import tasks
+import time
 import server/scenarios { TestClient, anonymous, kill, start }
 import ./clients {
   add_block, backfill, logger_file, remove_readings, sign_up, steady, upload, with_server,
 }
 
 const five_days = "from=2026-07-01&to=2026-07-05"
-const paths: List<Text> = ["/season"]
+const paths: List<Text> = ["/season", "/season.csv"]
+const header = "\u{feff}block,date,status,low,high,total_low,total_high"
 
 fn put_north(estate: TestClient, fields: Str) {
   expect estate.put("/blocks/north", "\{\"zone\":\"Europe/Paris\",{fields}\}").status() == 200
@@ -186,6 +189,122 @@ test "a season is refused as the days are, or if it has over 366 dates" with sce
 test "an estate without blocks has an empty season" with scenarios {
   with_server(() => {
     _ = estate_with_five_days()
-    expect sign_up("bo").get("/season?{five_days}").json_at("blocks") == "[]"
+    bo = sign_up("bo")
+    expect bo.get("/season?{five_days}").json_at("blocks") == "[]"
+    expect bo.get("/season.csv?{five_days}").body == "{header}\r\n"
+  })
+}
+
+test "the sheet has each date's range, and the totals through it" with scenarios {
+  with_server(() => {
+    ann = estate_with_five_days()
+    remove_a_night(ann)
+    backfill_north(ann)
+    kill()
+    start([])
+    reply = ann.get("/season.csv?{five_days}")
+    expect reply.header("content-type") == "text/csv; charset=utf-8"
+    expect reply.header("content-disposition").contains("season-2026-07-01-to-2026-07-05.csv")
+    expect reply.body.split_text("\r\n").list() == [
+      header,
+      "north,2026-07-01,measured,10.00,10.00,10.00,10.00",
+      "north,2026-07-02,incomplete,8.75,11.25,18.75,21.25",
+      "north,2026-07-03,incomplete,7.50,12.50,26.25,33.75",
+      "north,2026-07-04,measured,10.00,10.00,36.25,43.75",
+      "north,2026-07-05,measured,10.00,10.00,46.25,53.75",
+      "",
+    ]
+  })
+}
+
+test "the sheet marks block names, and starts each block's totals afresh" with scenarios {
+  with_server(() => {
+    ann = estate_with_five_days()
+    add_block(ann, "3-4")
+    noon = "2026-07-05T12:00:00+02:00"
+    expect remove_readings(ann, "north", noon, noon).int_at("removed") == 1
+    backfill_north(ann)
+    expect ann.get("/season.csv?from=2026-07-05&to=2026-07-06").body.split_text("\r\n").list() == [
+      header,
+      `"'3-4","2026-07-05","not_backfilled","0.00","20.00","0.00","20.00"`,
+      `"'3-4","2026-07-06","not_backfilled","0.00","20.00","0.00","40.00"`,
+      "north,2026-07-05,estimated,10.00,10.00,10.00,10.00",
+      "north,2026-07-06,not_backfilled,0.00,20.00,10.00,30.00",
+      "",
+    ]
+    expect statuses(ann, "{five_days}&block=north") == "4 measured, 1 estimated"
+  })
+}
+
+test "a season that races with new settings and a backfill never mixes the two" with scenarios {
+  with_server(() => {
+    ann = estate_with_five_days()
+    seen = simulate(only: [], () => tasks.map_index(4, i => {
+      if i == 0 {
+        put_north(ann, `"base_c":5`)
+        backfill(ann, ["north"], "2026-07-01", "2026-07-02")
+      }
+
+      total(ann)
+    }))
+
+    expect seen[0] == "30.00 105.00"
+    expect seen.all(it => ["50.00 50.00", "0.00 125.00", "30.00 105.00"].has(it))
+  })
+}
+
+// The clocks go back on the second of these three days.
+const day_starts: List<Int> = [0, 24, 49, 73]
+
+type Minute = Int where 0 <= it < 73 * 60
+type Temperature = Int where -90 <= it <= 70
+
+// Each date's low, high and running totals, after a backfill with these readings too.
+fn ranges_with(estate: TestClient, readings: [(Minute, Temperature)]) -> List<List<F64>> {
+  midnight = time.parse("2026-10-24T00:00:00+02:00") else panic("that's a timestamp")
+  rows = readings.map(((minute, degrees)) => "{midnight + 1m * minute},{degrees}\n")
+  expect upload(estate, [("north", "time,temperature_c\n" + rows.join(""))]).status() == 200
+  backfill(estate, ["north"], "2026-10-24", "2026-10-26")
+  estate.get("/season.csv?from=2026-10-24&to=2026-10-26").body
+    .lines()[1..]
+    .map(row => row.split(',').list()[3..].map(cell => cell.to_float() else panic("it's a number")))
+}
+
+// Whether a minute is before its day's first hour with a reading, or after its last.
+fn is_missing(minute: Minute, readings: [(Minute, Temperature)]) -> Bool {
+  hour = minute / 60
+  next = day_starts.find_where(start => start > hour) else panic("it's in one of the days")
+  not readings.any(((other, _)) => day_starts[next - 1] <= other / 60 <= hour)
+    or not readings.any(((other, _)) => hour <= other / 60 < day_starts[next])
+}
+
+test "readings for missing hours only narrow the ranges, until there's one total" (
+  early: List<(Minute, Temperature)>,
+  late: List<(Minute, Temperature)>,
+  last: Temperature,
+) with scenarios {
+  found = late.filter(((minute, _)) => is_missing(minute, early))
+  rest = List<(Minute, Temperature)>
+    .filled_by(73, hour => (hour * 60, last))
+    .filter(((minute, _)) => is_missing(minute, early + found))
+  with_server(() => {
+    ann = sign_up("ann")
+    add_block(ann, "north", "Europe/Paris")
+    var shown = ranges_with(ann, early)
+    for readings in [found, rest] {
+      narrower = ranges_with(ann, readings)
+      for day in 0..3 {
+        for low in [0, 2] {
+          expect shown[day][low]
+            <= narrower[day][low]
+            <= narrower[day][low + 1]
+            <= shown[day][low + 1]
+        }
+      }
+
+      shown = narrower
+    }
+
+    expect shown[2][2] == shown[2][3]
   })
 }
