@@ -1,6 +1,7 @@
 // Runs the built server at full size, with real sockets and files. It starts in an empty folder,
 // with the program's path in PROGRAM, a free port in PORT, and its address in URL.
 import exec
+import io
 import json { Json }
 import multipart
 import settings
@@ -31,10 +32,12 @@ fn check(holds: Bool, what: Literal) {
   if not holds { panic(what) }
 }
 
-fn sign_up(name: Str) -> web.Client {
+fn sign_up(name: Str) -> web.Client { signed_in("join", name) }
+
+fn signed_in(route: Str, name: Str) -> web.Client {
   url = settings.url("URL") else panic("URL isn't set")
   var estate = web.Client { site: web.site(url), timeout: 2m }
-  token = estate.post_json<Joined>("/join", json.encode(Login {
+  token = estate.post_json<Joined>("/{route}", json.encode(Login {
     name,
     password: "a long password",
   })).token
@@ -144,8 +147,58 @@ fn sheet(estate: web.Client) -> Text {
   estate.get("/days.csv?from=2005-01-01&to=2018-09-09").text()
 }
 
+// The last build without seasons wrote this data folder, and gave this reply for it. Its estate has
+// five days at 20 degrees, less the readings from 21:00 on the 2nd to 05:00 on the 3rd. The files
+// that only reserve disk space are left out.
+const old_data = embed "before-seasons/data/"
+const old_days: [u8] = embed "before-seasons/days.json"
+
+fn restore_old_data() {
+  io.make_folders("data/store")
+  for (name, bytes) in old_data {
+    path: Path = if name.strip_prefix("store/") is some(inner) {
+      "data/store/{inner}"
+    } else {
+      "data/{name}"
+    }
+
+    io.save(path, bytes)
+  }
+}
+
+fn check_old_data() {
+  early = signed_in("login", "early")
+  check(
+    early.get("/days?from=2026-07-01&to=2026-07-05").text().bytes == old_days,
+    "the old days have changed",
+  )
+  check(
+    early.get("/season?from=2026-07-01&to=2026-07-05").json().at("blocks").json()
+      == `[{"block":"north","total_low":30.00,"total_high":70.00,`
+        + `"days":{"measured":3,"estimated":0,"incomplete":0,"outdated":2,"not_backfilled":0},`
+        + `"targets":[]}]`,
+    "the old data's season is wrong",
+  )
+
+  wanted = Wanted { blocks: ["north"], from: "2026-07-01", to: "2026-07-05" }
+  wait_until_done(early, ask(early, wanted))
+  check(
+    early.get("/season?from=2026-07-01&to=2026-07-05")
+      .text()
+      .contains(`"total_low":46.25,"total_high":53.75,`),
+    "a backfill didn't give the old days their ranges",
+  )
+  check(
+    early.get("/days?from=2026-07-01&to=2026-07-05").text().bytes == old_days,
+    "a backfill changed the old days",
+  )
+}
+
 fn main() {
+  restore_old_data()
   var server = start()
+  check_old_data()
+
   (ann, bo) = (sign_up("ann"), sign_up("bo"))
   blocks = List<Text>.filled_by(block_count, i => "block-{i}")
   for block in blocks { add_block(ann, block) }

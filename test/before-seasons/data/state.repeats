@@ -1,0 +1,1 @@
+¨Ø©¯ò8MÙÝššGÀØÃæÖ_â=½¦€ˆÂ×‰XZa
