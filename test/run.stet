@@ -14,6 +14,8 @@ data Login is Json { name: Text, password: Text }
 data Joined is Json { token: Text }
 data Wanted is Json { blocks: List<Text>, from: Text, to: Text }
 data Backfill is Json { id: Text, status: Text }
+data Target { name: Text, degree_days: Int }
+data Block is Json { zone: Text, targets: List<Target> }
 data Unwanted is Json { block: Text, from: Text, to: Text }
 
 const block_count = 40
@@ -147,6 +149,47 @@ fn sheet(estate: web.Client) -> Text {
   estate.get("/days.csv?from=2005-01-01&to=2018-09-09").text()
 }
 
+// Asks for the largest season many times at once, while another estate makes its morning check.
+fn check_largest_season(other: web.Client, morning: Wanted) {
+  estate = sign_up("cy")
+  targets = List.filled_by(10, i => Target { name: "stage-{i}", degree_days: 7_311 + i })
+  settings_json = json.encode(Block { zone: "Europe/Paris", targets })
+  blocks = List<Text>.filled_by(500, i => "{i.zero_pad(3)}-{"a".repeat(60)}")
+  for block in blocks {
+    _ = estate.request("/blocks/{block}", web.Request { method: "PUT", body: :json(settings_json) })
+  }
+
+  wait_until_done(estate, ask(estate, Wanted { blocks, from: "2024-01-01", to: "2024-12-31" }))
+  rows = estate.request("/season.csv?from=2024-01-01&to=2024-12-31", web.Request {
+    max_body: 32 << 20,
+  }).text()
+
+  check(rows.lines().size == 1 + 500 * 366, "the largest season's sheet has the wrong rows")
+  check(
+    rows.count(",2024-12-31,incomplete,0.00,20.00,0.00,7320.00") == 500,
+    "the largest season's sheet has the wrong totals",
+  )
+
+  (replies, _) = tasks.all(
+    () => tasks.map_index(32, _ => estate.get("/season?from=2024-01-01&to=2024-12-31")),
+    () => for _ in 0..5 {
+      _ = tasks.sleep(200ms)
+      asked = Clock.monotonic()
+      wait_until_done(other, ask(other, morning))
+      check(sheet(other).contains("valley,2008-01-02,measured,0.00,24,24,"), "the frost is wrong")
+      check(Clock.monotonic() - asked < 3s, "the morning check waited for another estate's seasons")
+    },
+  )
+
+  for reply in replies {
+    check(
+      reply.text().count(`"total_low":0.00,"total_high":7320.00,`) == 500
+        and reply.text().count(`"earliest":"2024-12-31","latest":null`) == 500 * 10,
+      "the largest season is wrong",
+    )
+  }
+}
+
 // The last build without seasons wrote this data folder, and gave this reply for it. Its estate has
 // five days at 20 degrees, less the readings from 21:00 on the 2nd to 05:00 on the 3rd. The files
 // that only reserve disk space are left out.
@@ -237,6 +280,7 @@ fn main() {
   )
 
   check_largest_removal(ann, bo, morning)
+  check_largest_season(bo, morning)
 
   // On Windows, :term is a kill.
   stopped = exec.stop(server, :term, 10s)
