@@ -176,3 +176,38 @@ proof fn one_mean(of_a: Celsius?, of_b: Celsius?, a: [Reading], b: [Reading]) {
 
   claim of_a == of_b
 }
+
+// Readings for missing hours, whatever their temperatures, can only narrow a day's range.
+pub proof fn late_readings_only_narrow(
+  before: [Reading],
+  after: [Reading],
+  local: Zone,
+  date: Date,
+  thresholds: Thresholds,
+) {
+  spec known = hours.fill_gaps(hourly_means(before, local, date))
+
+  require every hour in 0..known.size {
+    known[hour] is :missing
+      or is_permutation(
+        before.filter(reading => is_in_hour(reading.at, local, date, hour, known.size)),
+        after.filter(reading => is_in_hour(reading.at, local, date, hour, known.size)),
+      )
+  }
+
+  claim work_out(before, local, date, thresholds).range() is some(wider)
+    and work_out(after, local, date, thresholds).range() is some(narrower)
+    and narrower.is_within(wider)
+
+  (was, now) = (hourly_means(before, local, date), hourly_means(after, local, date))
+  prove every hour in 0..was.size {
+    if known[hour] is not :missing { was[hour] == now[hour] }
+  } by {
+    in_before = before.filter(reading => is_in_hour(reading.at, local, date, hour, was.size))
+    in_after = after.filter(reading => is_in_hour(reading.at, local, date, hour, now.size))
+    one_mean(was[hour], now[hour], in_before, in_after)
+  }
+
+  hours.known_hours_stay(was, now)
+  totals.filling_narrows(hours.fill_gaps(was), hours.fill_gaps(now), thresholds)
+}

@@ -74,3 +74,40 @@ pub fn fill_gaps(measured: [Celsius?]) -> List<Hour> {
 
   List.filled_by(measured.size, at => hour_at(measured, at))
 }
+
+// Whether these are the same hours, except perhaps for those that were missing.
+pub spec fn keeps_known(before: [Hour], after: [Hour]) -> Bool {
+  after.size == before.size
+    and every at in 0..before.size { before[at] is :missing or after[at] == before[at] }
+}
+
+// Readings for missing hours change no other hour, not even an estimate.
+pub proof fn known_hours_stay(before: [Celsius?], after: [Celsius?]) {
+  require after.size == before.size
+  require every at in 0..before.size {
+    fill_gaps(before)[at] is :missing or after[at] == before[at]
+  }
+
+  claim keeps_known(fill_gaps(before), fill_gaps(after))
+
+  prove every at in 0..before.size {
+    hour_at(before, at) is :missing or hour_at(after, at) == hour_at(before, at)
+  } by {
+    known_hour_stays(before, after, at)
+  }
+}
+
+proof fn known_hour_stays(before: [Celsius?], after: [Celsius?], at: Size) {
+  require at < before.size == after.size
+  require every i in 0..before.size { reaches_midnight(before, i) or after[i] == before[i] }
+
+  claim hour_at(before, at) is :missing or hour_at(after, at) == hour_at(before, at)
+
+  if before[at] is none
+      and before[..at].find_last_where(hour => hour is not none) is some(left)
+      and before[at..].find_where(hour => hour is not none) is some(gap) {
+    prove are_neighbors(before, left, at + gap)
+    prove every i in left..at + gap + 1 { after[i] == before[i] }
+    prove are_neighbors(after, left, at + gap)
+  }
+}

@@ -10,6 +10,8 @@ pub type Status = measured | estimated | incomplete
 // The least and the most that some degree days can be.
 pub data Range { low: DegreeDays, high: DegreeDays }
 
+pub spec fn Range.is_within(self, wider: Range) -> Bool { wider.low <= @low <= @high <= wider.high }
+
 // Only this module can make one, so every stored day keeps the claims below.
 pub type Totals {
   pub readonly thresholds: Thresholds,
@@ -164,5 +166,49 @@ pub fn add_up(hours: [Hour], thresholds: Thresholds) -> Totals {
     } else {
       Range { low, high: degree_days(hours, thresholds, if_missing: thresholds.cap) }
     },
+  }
+}
+
+// Whatever its missing hours turn out to be, a day's low doesn't fall and its high doesn't rise.
+pub proof fn filling_narrows(before: [Hour], after: [Hour], thresholds: Thresholds) {
+  require hours.keeps_known(before, after)
+
+  claim add_up(before, thresholds).range() is some(wider)
+    and add_up(after, thresholds).range() is some(narrower)
+    and narrower.is_within(wider)
+
+  Thresholds { base, cap, .. } = thresholds
+  warmth_narrows(before, after, thresholds)
+  if before.is_empty() { return }
+  (low, high) = (total_warmth(after, thresholds, base), total_warmth(after, thresholds, cap))
+  rounding_keeps_order(total_warmth(before, thresholds, base), low, before.size)
+  rounding_keeps_order(low, high, before.size)
+  rounding_keeps_order(high, total_warmth(before, thresholds, cap), before.size)
+}
+
+spec fn total_warmth(hours: [Hour], thresholds: Thresholds, if_missing: Celsius) -> Int {
+  hours.sum(hour => exact_warmth(hour, thresholds, if_missing))
+}
+
+proof fn warmth_narrows(before: [Hour], after: [Hour], thresholds: Thresholds) {
+  require hours.keeps_known(before, after)
+
+  claim total_warmth(before, thresholds, thresholds.base)
+    <= total_warmth(after, thresholds, thresholds.base)
+    <= total_warmth(after, thresholds, thresholds.cap)
+    <= total_warmth(before, thresholds, thresholds.cap)
+
+  if not before.is_empty() {
+    warmth_narrows(before[..before.size - 1], after[..after.size - 1], thresholds)
+  }
+}
+
+proof fn rounding_keeps_order(lesser: Int, greater: Int, count: Int) {
+  require lesser <= greater, count > 0
+
+  claim every a: Int {
+    every b: Int {
+      if is_nearest(a, lesser, count) and is_nearest(b, greater, count) { a <= b }
+    }
   }
 }
