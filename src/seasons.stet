@@ -50,6 +50,28 @@ data Summary {
 }
 
 fn Summary.new(block: Str, days: [Day], targets: [Target]) -> Summary {
+  claim result.block == block
+  claim if heat.are_added_up(days) {
+    result.total_low.units == days.sum(day => day.gain.range.low.units)
+      and result.total_high.units == days.sum(day => day.gain.range.high.units)
+  }
+
+  // Each date is counted under just one status.
+  spec counts = result.days
+  claim counts.measured
+      + counts.estimated
+      + counts.incomplete
+      + counts.outdated
+      + counts.not_backfilled
+    == days.size
+
+  claim result.targets.size == targets.size and every index, shown in result.targets {
+    shown.name == targets[index].name
+      and shown.degree_days == targets[index].degree_days
+      and heat.is_earliest(shown.earliest, days, shown.degree_days)
+      and heat.is_latest(shown.latest, days, shown.degree_days)
+  }
+
   total = days.last()?.total else panic("a season has at least one date")
   Summary {
     block,
