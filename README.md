@@ -1,8 +1,9 @@
 # Vineyard Degree Day Backfiller
 
 An HTTP service that turns field loggers' temperatures into daily growing degree days and frost
-hours for each block of a vineyard. It fills gaps within a day, and never across midnight. Many
-estates can share it: backfills take turns, a hundred days at a time, and go on after a restart.
+hours for each block of a vineyard. It fills gaps within a day, and never across midnight. It adds
+up a season too, and says when each heat target was reached. Many estates can share it: backfills
+take turns, a hundred days at a time, and go on after a restart.
 
 ## Running it
 
@@ -49,6 +50,54 @@ That gives:
 | `GET /season?from=…&to=…` | Adds up each block's degree days over as many as 366 dates, and says when its targets were reached. It takes `block` too |
 | `GET /season.csv?from=…&to=…` | A sheet of the same season, with each date's range and the running totals |
 | `GET /healthz` | Says that the server is ready |
+
+## A season
+
+Give a block its targets, upload its readings, backfill, and ask for the totals. This short season is
+five days at 20 degrees, and the radio was down from 21:00 on the 2nd to 05:00 on the 3rd.
+
+    api /blocks/north -X PUT --json '{"zone":"Europe/Paris","targets":[
+      {"name":"flowering","degree_days":30},{"name":"harvest","degree_days":50}]}'
+    printf '%s\n' time,temperature_c 2026-07-01T{00..23}:00:00+02:00,20 \
+      2026-07-02T{00..20}:00:00+02:00,20 2026-07-03T{06..23}:00:00+02:00,20 \
+      2026-07-0{4,5}T{00..23}:00:00+02:00,20 > july.csv
+    api /readings -F north=@july.csv
+    api /backfills --json '{"blocks":["north"],"from":"2026-07-01","to":"2026-07-05"}'
+    sleep 1
+    api '/season?from=2026-07-01&to=2026-07-05'
+    api '/season.csv?from=2026-07-01&to=2026-07-05'
+
+The last two give:
+
+    {"blocks":[{"block":"north","total_low":46.25,"total_high":53.75,
+      "days":{"measured":3,"estimated":0,"incomplete":2,"outdated":0,"not_backfilled":0},
+      "targets":[
+        {"name":"flowering","degree_days":30.00,"earliest":"2026-07-03","latest":"2026-07-04"},
+        {"name":"harvest","degree_days":50.00,"earliest":"2026-07-05","latest":null}]}]}
+
+    block,date,status,low,high,total_low,total_high
+    north,2026-07-01,measured,10.00,10.00,10.00,10.00
+    north,2026-07-02,incomplete,8.75,11.25,18.75,21.25
+    north,2026-07-03,incomplete,7.50,12.50,26.25,33.75
+    north,2026-07-04,measured,10.00,10.00,36.25,43.75
+    north,2026-07-05,measured,10.00,10.00,46.25,53.75
+
+`earliest` is the first date on which the highs, added up from `from`, come to the target, and
+`latest` is the same for the lows. Each is null if that doesn't happen by `to`. So flowering was
+reached on the 3rd or the 4th, and harvest may not have been yet. If the missing readings turn up,
+upload them and backfill again, and the range narrows.
+
+| `status` | A date's low and high |
+|-|-|
+| `measured`, `estimated` | Both are its degree days |
+| `incomplete` | Its degree days with every missing hour at the base, and with every one at the cap |
+| `outdated` | 0, and the cap minus the base. Its result is for another zone, base or cap, or is an incomplete day that was stored before there were seasons. Backfill it again |
+| `not_backfilled` | 0, and the cap minus the base. It has no stored result |
+
+- **The range doesn't allow for error in estimated hours.** They count as if they were measured.
+- **Dates still to come widen the range,** so for the total so far, give yesterday as `to`.
+- **New or removed readings count only once they're backfilled.**
+- **A `PUT` replaces the whole block,** so send its targets again when you change a setting.
 
 ## Overwritten and wrong readings
 
@@ -100,7 +149,21 @@ They say what a call does if it succeeds. That valid requests are accepted is on
 - Degree days are between zero and the cap minus the base.
 - Frost hours never exceed the time from that day's midnight to the next.
 - The order of the readings makes no difference.
-- The row that's made for the JSON or the sheet has the stored figures and settings.
+- The row that's made for `GET /days` or its sheet has the stored figures and settings.
+- An incomplete day's low and high are its degree days with the missing hours at the base and at the
+  cap.
+- Readings for missing hours, whatever their temperatures, never lower a day's low or raise its high.
+
+**Proved of a block's season:**
+- It has each date once, in order, with the status and range that the table above gives for its stored
+  result. So a result for another zone, base or cap is never added in.
+- No date's range is wider than that of an outdated one, or of one that hasn't been backfilled.
+- The totals are the sums of the lows and the highs. If no date's range widens, no total's does.
+- `earliest` and `latest` are the first dates on which those totals come to the target, and are null
+  only if there's none. The targets keep their order.
+
+That these join up, so that an upload and a backfill narrow what the routes show, is tested with
+generated readings.
 
 **Proved of storing,** which together is why the same readings store identical results:
 - A file's readings are saved under their own block and date, and no other day's readings change.
@@ -136,7 +199,10 @@ with uploads, removals and backfills that race.
   queries use it is only tested.
 
 **Only tested:**
-- Reading files, finding the stored results for a query, and writing the JSON and the sheet.
+- Reading files, finding the stored results for `GET /days`, and writing the JSON and the sheets.
+- Checking a block's targets, listing a season's blocks once each and in order, counting its dates by
+  status, and refusing more than 366.
+- That data from before there were seasons opens, and shows the same days.
 - Reading a removal's `from` and `to`, and refusing a period that's backward or too long.
 - How many days a backfill has in all, and so that it's only shown as `done` once it has covered
   every block and date.
@@ -149,6 +215,9 @@ with uploads, removals and backfills that race.
   batches, a check of 499 blocks took up to 3 s, and not its usual 0.07 s.
 - That removals don't stall a morning check. The largest takes about 0.2 s. While four estates each
   sent 25 of those at once, uploading and backfilling one block's night took at most 0.5 s.
+- That seasons don't stall a morning check. The largest, 366 dates of 500 blocks, takes from 0.4 s to
+  1 s. While twelve estates each asked for 100 of those at once, another's check of 500 blocks took
+  at most 0.4 s. In such a flood, many of the seasons themselves get 503 or 504.
 - That an accepted backfill finishes despite crashes and disk faults, and that a removal is done
   whole or not at all.
 
