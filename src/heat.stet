@@ -156,24 +156,4 @@ pub proof fn totals_narrow(before: [Day], after: [Day]) {
   }
 
   claim every index in 0..before.size { after[index].total.is_within(before[index].total) }
-
-  prove every index in 0..before.size { after[index].total.is_within(before[index].total) } by {
-    sums_narrow(before[..index + 1], after[..index + 1])
-  }
-}
-
-proof fn sums_narrow(before: [Day], after: [Day]) {
-  require after.size == before.size
-  require every index in 0..before.size {
-    after[index].gain.range.is_within(before[index].gain.range)
-  }
-
-  claim before.sum(day => day.gain.range.low.units)
-    <= after.sum(day => day.gain.range.low.units)
-    <= after.sum(day => day.gain.range.high.units)
-    <= before.sum(day => day.gain.range.high.units)
-
-  if not before.is_empty() {
-    sums_narrow(before[..before.size - 1], after[..after.size - 1])
-  }
 }

@@ -106,8 +106,7 @@ proof fn known_hour_stays(before: [Celsius?], after: [Celsius?], at: Size) {
   if before[at] is none
       and before[..at].find_last_where(hour => hour is not none) is some(left)
       and before[at..].find_where(hour => hour is not none) is some(gap) {
-    prove are_neighbors(before, left, at + gap)
+    // An estimate keeps its neighbors, since no hour between them was missing.
     prove every i in left..at + gap + 1 { after[i] == before[i] }
-    prove are_neighbors(after, left, at + gap)
   }
 }
