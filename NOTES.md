@@ -1,17 +1,21 @@
 # Notes
 
 ## Open questions
-None.
+- Should a night fill a gap that spans midnight? Its ticket calls a night one stretch of hours, whose
+  gaps are filled as usual, but SPEC.md and rules 1 and 2 forbid that estimate. The rules were kept.
+  So a night with no reading from 23:00 to 23:59, or none from 00:00 to 00:59, is `incomplete`, and
+  that gap adds no frost hours, however cold it was on each side.
 
 ## Rules that must always hold
 1. An estimated temperature never draws on readings from two different local days.
-2. A gap that spans midnight is never filled, and the days that it touches are marked incomplete.
+2. A gap that spans midnight is never filled, and the days and the night that it touches are marked
+   incomplete.
 3. A day's degree days are between zero and the cap minus the base.
 4. A day never has more frost hours than it has hours.
 5. Backfilling the same readings twice stores identical results, in whatever order they arrived,
    unless one instant was given two temperatures.
 6. Another estate's ten years, whether it's uploading, removing or backfilling them, don't stall my
-   morning frost check. Nor do its season totals.
+   morning frost check. Nor do its season totals or its nights.
 7. No other estate can see or change my blocks, readings or results.
 8. Any change to a block's settings or readings raises its revision, so that a slice of a backfill
    that was worked out before the change can't overwrite newer results.
@@ -23,6 +27,9 @@ None.
     within the range that was shown.
 12. A season's total counts each date once, and never mixes results from different zones, bases or
     caps.
+13. A night never has more frost hours than it has hours, and no reading in it is colder than its
+    `lowest_c`.
+14. Looking at a night changes nothing that's stored.
 
 ## Other rules
 - Temperatures are in Celsius, from -90 to 70, and dates are from 1970 to 2099.
@@ -66,6 +73,10 @@ None.
 - A result is outdated only while its zone's name, base or cap differs from the block's, so putting
   those back makes it good again. Two names for one zone count as different. An incomplete day that
   was stored before there were seasons is outdated until it's backfilled again.
+- A night is made of its two days' own hours. So where clocks move by half an hour, it may run from
+  18:30 or until 09:30, and its lowest reading is from that time. A skipped date adds no hours to it.
+- `lowest_at` keeps a reading's fraction of a second, and an offset of zero is written as Z. An offset
+  that had seconds, as Monrovia's did until 1972, is cut to the minute, and the instant stays exact.
 - An estate's uploads and removals go one at a time. One that waits a minute for its turn gets 503.
 - Backfills share four workers, of which an estate has at most two. A backfill's id is random.
 - Backfills aren't canceled and don't expire. Finished ones count toward the quota for good.
