@@ -1,7 +1,7 @@
 // Works out one local calendar day from a block's readings.
 import time
 import zone { Zone }
-import ./hours
+import ./hours { Hour }
 import ./totals { Totals }
 import ./weather { Celsius, Date, Reading, Thresholds }
 
@@ -48,6 +48,21 @@ pub fn work_out(readings: [Reading], local: Zone, date: Date, thresholds: Thresh
   }
 
   totals.add_up(hours.fill_gaps(hourly_means(readings, local, date)), thresholds)
+}
+
+// One of a day's hours, with the readings that were taken in it.
+pub data TimedHour { begins: Moment, hour: Hour, readings: List<Reading> }
+
+// Returns the hours that `work_out` adds up, in order.
+pub fn timed_hours(readings: [Reading], local: Zone, date: Date) -> List<TimedHour> {
+  filled = hours.fill_gaps(hourly_means(readings, local, date))
+  own = readings.filter(reading => local.to_local(reading.at).date == date)
+  start = local.start_of_day(date)
+  List.filled_by(filled.size, index => TimedHour {
+    begins: start + 1h * index,
+    hour: filled[index],
+    readings: own.filter(reading => hour_of(reading.at, start, filled.size) == index),
+  })
 }
 
 // Returns the temperature of each of the day's hours, or none for an hour that has no reading.

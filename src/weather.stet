@@ -14,6 +14,13 @@ pub data Reading { at: Moment, temperature: Celsius }
 // A logger whose clock is outside these years has lost track of the time.
 pub type Date = time.Date where 1970 <= it.year <= 2099
 
+// The date on which a night ends. The evening before it has to be a Date too.
+pub type Morning = Date where it.day_number() >= 1, "must be from 1970-01-02 to 2099-12-31"
+
+pub fn evening_before(morning: Morning) -> Date {
+  morning.plus_days(-1) else panic("a Date is long after the year 0")
+}
+
 // The dates from one to another, including both.
 pub data DateRange { from: Date, to: Date } where from <= to
 
