@@ -37,7 +37,7 @@ pub fn blocks(state: State, viewer: Viewer, names: [Text]) -> List<Text> {
 pub data Query is http.Query { from: Date, to: Date, block: List<Text> = [] }
 
 // The blocks that were named, or else all of the estate's, in order of name.
-pub fn Query.blocks(self, state: State, viewer: Viewer) -> List<Text> {
-  if not @block.is_empty() { return blocks(state, viewer, @block) }
+pub fn blocks_or_all(state: State, viewer: Viewer, names: [Text]) -> List<Text> {
+  if not names.is_empty() { return blocks(state, viewer, names) }
   state.blocks.all().under(viewer.estate()).keys().map(((_, name)) => name)
 }

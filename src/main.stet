@@ -15,6 +15,7 @@ import ./access
 import ./accounts
 import ./backfills
 import ./blocks
+import ./nights
 import ./removals
 import ./results
 import ./seasons
@@ -38,6 +39,7 @@ fn add_routes(edit router: http.Router<Text>) {
   backfills.add_routes(edit router)
   results.add_routes(edit router)
   seasons.add_routes(edit router)
+  nights.add_routes(edit router)
   workers.start(edit router)
   router.health("/healthz", () => true)
 }

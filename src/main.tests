@@ -22,6 +22,7 @@ fn set_up_estate(name: Str) -> Customer {
     expect owner.get("{path}?from=2026-04-01&to=2026-04-02&block={name}-slope").status() == 200
   }
 
+  expect owner.get("/night?date=2026-04-01&block={name}-slope").status() == 200
   Customer { people: [owner], leavers: [(spare, spare.new_request("POST", "/logout", ""))] }
 }
 
@@ -40,6 +41,8 @@ fn read_days(client: TestClient, block: Str) {
   for path in result_paths {
     _ = client.get("{path}?from=2026-04-01&to=2026-04-01&block={block}")
   }
+
+  _ = client.get("/night?date=2026-04-01&block={block}")
 }
 
 fn remove_noon(client: TestClient, block: Str) {
@@ -47,6 +50,8 @@ fn remove_noon(client: TestClient, block: Str) {
 }
 
 fn upload_and_backfill(client: TestClient, block: Str, temperatures: [Int?]) -> Reply {
+  // A whole day at the base comes first, so that the night adds few words to a scene.
+  _ = upload(client, [(block, logger_file("2026-03-31T00:00:00Z", steady(24, 10)))])
   _ = upload(client, [(block, logger_file("2026-04-01T00:00:00Z", temperatures))])
   asked = ask_for_backfill(client, [block], "2026-04-01", "2026-04-01")
   wait(1s)

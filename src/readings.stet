@@ -343,6 +343,9 @@ pub fn Nearby.around(self, date: Date) -> List<Reading> {
   found
 }
 
+// Returns every reading that could be on any of the dates in some zone.
+pub fn Nearby.all(self) -> List<Reading> { @by_date.values().flat_map(day => day) }
+
 // No zone is a whole day away from UTC, so a local day is within the UTC dates on each side of it.
 pub proof fn three_dates_suffice(at: Moment, local: Zone, date: Date) {
   require local.to_local(at).date == date, Date.of(time.date(at)) is not none

@@ -81,7 +81,7 @@ fn Row.new(block: Str, date: time.Date, day: DayResult) -> Row {
 // Returns the rows in order of block and then date.
 fn find_rows(wanted: Query, state: State, viewer: Viewer, max_days: Int) -> List<Row> {
   dates = inputs.date_range(wanted.from, wanted.to)
-  blocks = wanted.blocks(state, viewer)
+  blocks = inputs.blocks_or_all(state, viewer, wanted.block)
   error.check(
     blocks.size * dates.size() <= max_days,
     "That's more than {max_days} days, over all the blocks.",

@@ -25,7 +25,7 @@ pub fn add_routes(edit router: http.Router<Text>) {
 // Returns the blocks and the dates. It refuses a query in the same order as GET /days does.
 fn checked(wanted: Query, state: State, viewer: Viewer) -> (List<Text>, DateRange) {
   dates = inputs.date_range(wanted.from, wanted.to)
-  blocks = wanted.blocks(state, viewer)
+  blocks = inputs.blocks_or_all(state, viewer, wanted.block)
   error.check(dates.size() <= max_dates, "That's more than 366 dates.", code: "too_many_days")
   (blocks, dates)
 }

@@ -1,0 +1,185 @@
+import tasks
+import server/scenarios { TestClient, anonymous }
+import server/scenarios_disk
+import ./clients {
+  add_block, backfill, logger_file, remove_readings, sign_up, steady, upload, with_server,
+}
+
+const evening = "2026-04-09T18:00:00+02:00"
+const both_days = "from=2026-04-09&to=2026-04-10"
+
+fn send(estate: TestClient, block: Str, file: Str) {
+  expect upload(estate, [(block, file)]).status() == 200
+}
+
+fn estate_with(block: Str, file: Str, zone_name: Str = "Europe/Paris") -> TestClient {
+  ann = sign_up("ann")
+  add_block(ann, block, zone_name)
+  send(ann, block, file)
+  ann
+}
+
+fn estate_with_north() -> TestClient {
+  first = time.parse(evening) else panic("that's a timestamp")
+  var file = "time,temperature_c\n2026-04-09T17:59:00+02:00,-9\n2026-04-10T09:00:00+02:00,-9\n"
+  for hour, degrees in "6 5 4 2 1 -0.5 -1 -1.5 -2 -2.5 -3 -3 -1 0 3".words().list() {
+    file.add("{first + 1h * hour},{degrees}\n")
+  }
+
+  estate_with("north", file)
+}
+
+// The first block's status, its hours of each kind, and its lowest reading.
+fn summary(estate: TestClient, date: Str = "2026-04-10") -> Text {
+  reply = estate.get("/night?date={date}")
+  ["status", "hours", "estimated_hours", "missing_hours", "frost_hours", "lowest_c", "lowest_at"]
+    .map(field => reply.json_at("nights.0.{field}"))
+    .join(" ")
+    .replace("\"", "")
+}
+
+test "a night is shown in one row, with no backfill" with scenarios {
+  with_server(() => {
+    ann = estate_with_north()
+    expect ann.get("/night?date=2026-04-10").json_at("nights")
+      == `[{"block":"north","date":"2026-04-10","status":"measured","hours":15,"estimated_hours":0,`
+        + `"missing_hours":0,"frost_hours":8,"lowest_c":-3.00,`
+        + `"lowest_at":"2026-04-10T04:00:00+02:00"}]`
+    expect ann.get("/days?{both_days}").json_at("days") == "[]"
+  })
+}
+
+test "a night has the readings and settings as they are now, and leaves stored results alone"
+    with scenarios {
+  with_server(() => {
+    ann = estate_with_north()
+    if each(false, true) { backfill(ann, ["north"], "2026-04-09", "2026-04-10") }
+    stored = ann.get("/days?{both_days}").body
+
+    reply = remove_readings(ann, "north", "2026-04-10T02:00:00+02:00", "2026-04-10T04:00:00+02:00")
+    expect reply.int_at("removed") == 3
+    expect summary(ann) == "estimated 15 3 0 8 -3.00 2026-04-10T05:00:00+02:00"
+    expect ann.put("/blocks/north", `{"zone":"Europe/Paris","frost_c":-2}`).status() == 200
+    expect summary(ann) == "estimated 15 3 0 3 -3.00 2026-04-10T05:00:00+02:00"
+
+    // In UTC, the same gap begins at midnight.
+    add_block(ann, "north", "UTC")
+    expect summary(ann) == "incomplete 15 0 4 6 -9.00 2026-04-10T07:00:00Z"
+    expect ann.get("/days?{both_days}").body == stored
+  })
+}
+
+test "looking at a night stores nothing" with scenarios {
+  with_server(() => {
+    ann = estate_with_north()
+    stored = scenarios_disk.disk_store_rows()
+    expect stored.any(row => row.table == "readings")
+    expect summary(ann) == "measured 15 0 0 8 -3.00 2026-04-10T04:00:00+02:00"
+    expect scenarios_disk.disk_store_rows() == stored
+  })
+}
+
+test "a short dip is the lowest, though it makes no frost hour" with scenarios {
+  with_server(() => {
+    ann = estate_with("east", logger_file(evening, steady(15, 2)) + "2026-04-10T05:20:00+02:00,-1")
+    expect summary(ann) == "measured 15 0 0 0 -1.00 2026-04-10T05:20:00+02:00"
+  })
+}
+
+test "a gap is filled from the afternoon, and is missing if nothing follows it" with scenarios {
+  with_server(() => {
+    temperatures = steady(1, 5) + steady(3, none) + steady(11, -3)
+    ann = estate_with("west", logger_file("2026-04-09T16:00:00+02:00", temperatures))
+    expect summary(ann) == "incomplete 15 2 2 12 -3.00 2026-04-09T20:00:00+02:00"
+  })
+}
+
+test "a gap that spans midnight isn't filled" with scenarios {
+  with_server(() => {
+    temperatures = steady(5, -2) + steady(2, none) + steady(8, -2)
+    ann = estate_with("north", logger_file(evening, temperatures))
+    expect summary(ann) == "incomplete 15 0 2 13 -2.00 {evening}"
+  })
+}
+
+test "a night has 14 or 16 hours when the clocks change" with scenarios {
+  with_server(() => {
+    ann = estate_with("hill", logger_file("2026-03-28T00:00:00+01:00", steady(47, -1)))
+    send(ann, "hill", logger_file("2026-10-24T00:00:00+02:00", steady(49, -1)))
+    send(ann, "hill", logger_file("2026-10-25T01:30:00Z", [-5]))
+    expect summary(ann, "2026-03-29") == "measured 14 0 0 14 -1.00 2026-03-28T18:00:00+01:00"
+    expect summary(ann, "2026-10-25") == "measured 16 0 0 16 -5.00 2026-10-25T02:30:00+01:00"
+  })
+}
+
+test "a neighbor is found at either end of its day, in the furthest zones" with scenarios {
+  with_server(() => {
+    (zone_name, offset) = each(("Pacific/Kiritimati", "+14:00"), ("Etc/GMT+12", "-12:00"))
+    day = steady(1, -1) + steady(22, none) + steady(1, -1)
+    ann = estate_with("north", logger_file("2026-04-09T00:00:00{offset}", day + day), zone_name)
+    expect summary(ann) == "estimated 15 13 0 15 -1.00 2026-04-09T23:00:00{offset}"
+  })
+}
+
+test "the lowest reading's time is exact, on the first date and the last" with scenarios {
+  with_server(() => {
+    (zone_name, date, sent, shown) = each(
+      ("UTC", "1970-01-02", "1970-01-01T18:00:00Z", "1970-01-01T18:00:00Z"),
+      ("Africa/Monrovia", "1970-01-02", "1970-01-02T05:00:00Z", "1970-01-02T04:16:00-00:44"),
+      ("Asia/Kolkata", "2099-12-31", "2099-12-31T00:00:00.25Z", "2099-12-31T05:30:00.25+05:30"),
+    )
+
+    ann = estate_with("north", "time,temperature_c\n{sent},-1\n", zone_name)
+    expect summary(ann, date) == "incomplete 15 0 14 1 -1.00 {shown}"
+    expect remove_readings(ann, "north", shown, shown).int_at("removed") == 1
+  })
+}
+
+test "blocks come once each, in order of name, even without readings" with scenarios {
+  with_server(() => {
+    ann = estate_with_north()
+    for name in ["west", "east"] { add_block(ann, name, "Europe/Paris") }
+    expect summary(ann) == "incomplete 15 0 15 null null null"
+    for (named, expected) in [
+      ("", "east null, north 8, west null"),
+      ("&block=west&block=east&block=west", "east null, west null"),
+    ] {
+      reply = ann.get("/night?date=2026-04-10{named}")
+      shown = List<Text>.filled_by(reply.int_at("nights.size"), i => {
+        "{reply.text_at("nights.{i}.block")} {reply.json_at("nights.{i}.frost_hours")}"
+      })
+
+      expect shown.join(", ") == expected
+    }
+
+    expect sign_up("bo").get("/night?date=2026-04-10").json_at("nights") == "[]"
+  })
+}
+
+test "a night is refused for a bad date, a block that isn't one's own, or no token" with scenarios {
+  with_server(() => {
+    (ann, bo) = (estate_with_north(), sign_up("bo"))
+    for query in ["", "?date=", "?date=2026-02-30", "?date=1970-01-01", "?date=2100-01-01"] {
+      for estate in [ann, bo] { expect estate.get("/night{query}").status() == 400 }
+    }
+
+    others = bo.get("/night?date=2026-04-10&block=north")
+    expect others.status() == 400 and others.text_at("error") == "unknown_block"
+    expect others.body == bo.get("/night?date=2026-04-10&block=nowhere").body
+    expect others.body == bo.get("/days?{both_days}&block=north").body
+    expect anonymous().get("/night?date=2026-04-10").status() == 401
+  })
+}
+
+test "a night that races with an upload has all of it or none" with scenarios {
+  with_server(() => {
+    ann = estate_with("north", logger_file(evening, steady(15, 2)))
+    seen = simulate(only: [], () => tasks.map_index(4, i => {
+      if i == 0 { send(ann, "north", logger_file(evening, steady(15, -2))) }
+      summary(ann)
+    }))
+
+    (mild, cold) = ("measured 15 0 0 0 2.00 {evening}", "measured 15 0 0 15 -2.00 {evening}")
+    expect seen[0] == cold and seen.all(it => it == mild or it == cold)
+  })
+}
