@@ -149,6 +149,39 @@ fn sheet(estate: web.Client) -> Text {
   estate.get("/days.csv?from=2005-01-01&to=2018-09-09").text()
 }
 
+fn check_night(estate: web.Client) {
+  check(
+    estate.get("/night?date=2008-01-02").text().contains(`"frost_hours":15,"lowest_c":-1.00,`),
+    "the night is wrong",
+  )
+}
+
+// Asks for the largest night many times at once, while another estate looks at its own.
+fn check_largest_night(other: web.Client) {
+  estate = sign_up("di")
+  file = logger_file(0, 4, 1m, "-2")
+  for number in 0..500 {
+    add_block(estate, "block-{number}")
+    upload(estate, "block-{number}", file)
+  }
+
+  (replies, _) = tasks.all(
+    () => tasks.map_index(8, _ => estate.get("/night?date=2000-01-03")),
+    () => for _ in 0..5 {
+      _ = tasks.sleep(200ms)
+      asked = Clock.monotonic()
+      check_night(other)
+      check(Clock.monotonic() - asked < 3s, "the morning check waited for another estate's nights")
+    },
+  )
+
+  row = `"status":"measured","hours":15,"estimated_hours":0,"missing_hours":0,"frost_hours":15,`
+    + `"lowest_c":-2.00,"lowest_at":"2000-01-02T18:00:00+01:00"}`
+  for reply in replies {
+    check(reply.text().count(row) == 500, "the largest night is wrong")
+  }
+}
+
 // Asks for the largest season many times at once, while another estate makes its morning check.
 fn check_largest_season(other: web.Client, morning: Wanted) {
   estate = sign_up("cy")
@@ -177,6 +210,7 @@ fn check_largest_season(other: web.Client, morning: Wanted) {
       asked = Clock.monotonic()
       wait_until_done(other, ask(other, morning))
       check(sheet(other).contains("valley,2008-01-02,measured,0.00,24,24,"), "the frost is wrong")
+      check_night(other)
       check(Clock.monotonic() - asked < 3s, "the morning check waited for another estate's seasons")
     },
   )
@@ -257,6 +291,7 @@ fn main() {
   long = ask(ann, decade)
   wait_until_done(bo, ask(bo, morning))
   check(sheet(bo).contains("valley,2008-01-02,measured,0.00,24,24,"), "the frost is wrong")
+  check_night(bo)
   check(not is_done(ann, long), "the morning check waited for another estate's ten years")
 
   _ = exec.stop(server, :kill, 0s)
@@ -281,6 +316,7 @@ fn main() {
 
   check_largest_removal(ann, bo, morning)
   check_largest_season(bo, morning)
+  check_largest_night(bo)
 
   // On Windows, :term is a kill.
   stopped = exec.stop(server, :term, 10s)
