@@ -15,11 +15,17 @@ spec fn is_in_last_hour(at: Moment, local: Zone, date: Date, hour_count: Size) -
 
 // Whether an instant is in one of a local day's hours, counting from 0. The last hour has whatever
 // is left of the day.
-spec fn is_in_hour(at: Moment, local: Zone, date: Date, hour: Int, hour_count: Int) -> Bool {
+pub spec fn is_in_hour(at: Moment, local: Zone, date: Date, hour: Int, hour_count: Int) -> Bool {
   since_midnight = (at - local.start_of_day(date)).seconds()
   local.to_local(at).date == date
     and 3600 * hour <= since_midnight
     and (since_midnight < 3600 * (hour + 1) or hour == hour_count - 1)
+}
+
+// How many whole hours there are from one midnight to the next.
+pub spec fn length(local: Zone, date: Date) -> Int {
+  next = date.plus_days(1) else return 0
+  (local.start_of_day(next) - local.start_of_day(date)).seconds() / 3600
 }
 
 // Whether `average` is the readings' mean, rounded down to a hundredth, or none if there are none.
@@ -55,6 +61,22 @@ pub data TimedHour { begins: Moment, hour: Hour, readings: List<Reading> }
 
 // Returns the hours that `work_out` adds up, in order.
 pub fn timed_hours(readings: [Reading], local: Zone, date: Date) -> List<TimedHour> {
+  claim result.size == length(local, date)
+  claim result.map(timed => timed.hour) == hours.fill_gaps(hourly_means(readings, local, date))
+  claim every index, timed in result {
+    timed.begins == local.start_of_day(date) + 1h * index and every reading: Reading {
+      timed.readings.has(reading)
+        == (readings.has(reading) and is_in_hour(reading.at, local, date, index, result.size))
+    }
+  }
+
+  // An hour next to midnight is never estimated.
+  claim every index, timed in result {
+    if (index == 0 or index == result.size - 1) and timed.readings.is_empty() {
+      timed.hour is :missing
+    }
+  }
+
   filled = hours.fill_gaps(hourly_means(readings, local, date))
   own = readings.filter(reading => local.to_local(reading.at).date == date)
   start = local.start_of_day(date)
@@ -164,6 +186,7 @@ pub proof fn other_days_are_ignored(
     == b.filter(reading => local.to_local(reading.at).date == date)
 
   claim work_out(a, local, date, thresholds) == work_out(b, local, date, thresholds)
+  claim timed_hours(a, local, date) == timed_hours(b, local, date)
 }
 
 // The same readings give the same day, whatever their order.

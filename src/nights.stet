@@ -33,6 +33,18 @@ data Row {
 Row is Json { writes_null = true }
 
 fn Row.new(block: Str, date: Morning, night: Night, local: Zone) -> Row {
+  claim if result.frost_hours is some(count) { count <= result.hours - result.missing_hours }
+  claim (result.lowest_at is none) == (result.lowest_c is none)
+
+  // It's shown the figures that were worked out.
+  spec figures = night.totals
+  claim result.block == block and result.date == date and result.status == figures.status()
+  claim (result.hours, result.estimated_hours, result.missing_hours)
+    == (figures.hours, figures.estimated_hours, figures.missing_hours)
+
+  claim result.frost_hours == figures.known_frost_hours()
+  claim result.lowest_c == night.lowest?.temperature
+
   Row {
     block,
     date,

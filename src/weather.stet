@@ -18,6 +18,8 @@ pub type Date = time.Date where 1970 <= it.year <= 2099
 pub type Morning = Date where it.day_number() >= 1, "must be from 1970-01-02 to 2099-12-31"
 
 pub fn evening_before(morning: Morning) -> Date {
+  claim time.days_between(result, morning) == 1
+
   morning.plus_days(-1) else panic("a Date is long after the year 0")
 }
 
