@@ -90,4 +90,6 @@
   The UTC days that it adds to may hold 1,440,000 readings in all, counting its own. That's 1,000
   full days, or over ten years of a reading every five minutes. A larger one has to be split.
 - `GET /days` may be asked for 20,000 days over all the blocks, and its sheet for 200,000.
+- A request's address and headers may have 32 KB, which is too little to name 500 blocks with the
+  longest names. Leaving out `block` gives them all.
 - A season may be asked for 366 dates, however many blocks it has.

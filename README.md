@@ -1,9 +1,9 @@
 # Vineyard Degree Day Backfiller
 
 An HTTP service that turns field loggers' temperatures into daily growing degree days and frost
-hours for each block of a vineyard. It fills gaps within a day, and never across midnight. It adds
-up a season too, and says when each heat target was reached. Many estates can share it: backfills
-take turns, a hundred days at a time, and go on after a restart.
+hours for each block of a vineyard. It fills gaps within a day, and never across midnight. It shows
+last night's frost, adds up a season, and says when each heat target was reached. Many estates can
+share it: backfills take turns, a hundred days at a time, and go on after a restart.
 
 ## Running it
 
@@ -49,7 +49,36 @@ That gives:
 | `GET /days.csv?from=…&to=…` | The same, as a sheet |
 | `GET /season?from=…&to=…` | Adds up each block's degree days over as many as 366 dates, and says when its targets were reached. It takes `block` too |
 | `GET /season.csv?from=…&to=…` | A sheet of the same season, with each date's range and the running totals |
+| `GET /night?date=…` | Shows each block's frost hours and lowest reading for the night that ends on that date. It takes `block` too |
 | `GET /healthz` | Says that the server is ready |
+
+## The morning check
+
+Once the loggers have uploaded, ask for the night that ended this morning. It needs no backfill, and
+uses each block's readings and settings as they are now.
+
+    printf '%s\n' time,temperature_c 2026-04-09T{18..23}:00:00+02:00,2 \
+      2026-04-10T{00,01}:00:00+02:00,-1 2026-04-10T04:20:00+02:00,-3 \
+      2026-04-10T{05..08}:00:00+02:00,1 > night.csv
+    api /readings -F north=@night.csv
+    api '/night?date=2026-04-10'
+
+The last gives:
+
+    {"nights":[{"block":"north","date":"2026-04-10","status":"estimated","hours":15,
+      "estimated_hours":2,"missing_hours":0,"frost_hours":5,
+      "lowest_c":-3.00,"lowest_at":"2026-04-10T04:20:00+02:00"}]}
+
+A night is the hours that begin from 18:00 the evening before until 09:00, by the block's clock.
+That's 15 unless the clocks change. It's `incomplete` if any of them is missing, or else `estimated`
+if any was filled in, or else `measured`. `frost_hours` counts the measured and estimated ones, and
+is null if all are missing. `lowest_c` is the lowest single reading, and `lowest_at` is the first
+time that it was read. Both are null if the night has no reading.
+
+- **A gap that reaches midnight isn't filled,** even within a night. Its hours are missing, so an
+  `incomplete` night may have had more frost than it shows.
+- **Until there's a reading from 08:00 or later, the night is `incomplete`.**
+- **A short dip shows in `lowest_c`,** though its hour's mean may be too warm for a frost hour.
 
 ## A season
 
@@ -154,6 +183,19 @@ They say what a call does if it succeeds. That valid requests are accepted is on
   cap.
 - Readings for missing hours, whatever their temperatures, never lower a day's low or raise its high.
 
+**Proved of a night,** for any readings and thresholds:
+- Its hours are those of its two days that begin from 18:00 until 09:00, with the temperatures that
+  those days give them. So no estimate draws on two days.
+- Frost hours, estimated hours and missing hours are exact counts of those, and frost hours never
+  exceed the hours that aren't missing.
+- It's incomplete if it has an hour next to midnight with no reading.
+- Its lowest is a reading from those hours. No other in them is colder, or as cold and earlier, and
+  it has no lowest only if they have no reading.
+- The row that's made for `GET /night` has those figures. The compiler checks that the route saves
+  nothing, though any signed-in request notes when its session was last used.
+
+Finding the block's readings for the night, and writing `lowest_at`, are only tested.
+
 **Proved of a block's season:**
 - It has each date once, in order, with the status and range that the table above gives for its stored
   result. So a result for another zone, base or cap is never added in.
@@ -202,6 +244,7 @@ with uploads, removals and backfills that race.
 - Reading files, finding the stored results for `GET /days`, and writing the JSON and the sheets.
 - Checking a block's targets, listing a season's blocks once each and in order, counting its dates by
   status, and refusing more than 366.
+- Listing a night's blocks once each and in order, and refusing a bad `date`.
 - That data from before there were seasons opens, and shows the same days.
 - Reading a removal's `from` and `to`, and refusing a period that's backward or too long.
 - How many days a backfill has in all, and so that it's only shown as `done` once it has covered
@@ -218,6 +261,10 @@ with uploads, removals and backfills that race.
 - That seasons don't stall a morning check. The largest, 366 dates of 500 blocks, takes from 0.4 s to
   1 s. While twelve estates each asked for 100 of those at once, another's check of 500 blocks took
   at most 0.4 s. In such a flood, many of the seasons themselves get 503 or 504.
+- That `GET /night` doesn't queue behind another estate's work, though it shares the cores. For 500
+  blocks it takes 0.04 s with hourly readings, and 0.9 s with one a minute. While another estate
+  asked for 100 of the largest nights at once, those took at most 0.08 s and 2 s. In the twelve
+  estates' flood of seasons they took 0.5 s and 19 s, and a night of 20 blocks took 0.01 s.
 - That an accepted backfill finishes despite crashes and disk faults, and that a removal is done
   whole or not at all.
 
