@@ -1,6 +1,5 @@
 import tasks
-import server/scenarios { TestClient, anonymous }
-import server/scenarios_disk
+import server/scenarios { TestClient, anonymous, set_disk_fault }
 import ./clients {
   add_block, backfill, logger_file, remove_readings, sign_up, steady, upload, with_server,
 }
@@ -69,13 +68,16 @@ test "a night has the readings and settings as they are now, and leaves stored r
   })
 }
 
-test "looking at a night stores nothing" with scenarios {
+test "looking at a night stores nothing, so it works on a full disk" with scenarios {
   with_server(() => {
     ann = estate_with_north()
-    stored = scenarios_disk.disk_store_rows()
-    expect stored.any(row => row.table == "readings")
+    blocks = ann.get("/blocks").body
+    set_disk_fault(:full)
     expect summary(ann) == "measured 15 0 0 8 -3.00 2026-04-10T04:00:00+02:00"
-    expect scenarios_disk.disk_store_rows() == stored
+    expect ann.put("/blocks/east", `{"zone":"UTC"}`).status() == 507
+    set_disk_fault(:ok)
+    expect ann.get("/blocks").body == blocks
+      and ann.get("/days?{both_days}").json_at("days") == "[]"
   })
 }
 
