@@ -165,7 +165,8 @@ NOTES.md has the finer rules and the limits.
 ## What's proved, and what's tested
 
 The proofs take the word of the store, of sign-in, and of the time zone library for local dates.
-They say what a call does if it succeeds. That valid requests are accepted is only tested.
+They cover each step by itself, when it succeeds. It's only tested that valid requests are accepted,
+and that the routes and the workers give each step the right caller, block, settings and readings.
 
 **Proved of a day,** for any readings and thresholds:
 - No reading from another local day can change a day's result, so no estimate draws on two days.
@@ -178,7 +179,7 @@ They say what a call does if it succeeds. That valid requests are accepted is on
 - Degree days are between zero and the cap minus the base.
 - Frost hours never exceed the time from that day's midnight to the next.
 - The order of the readings makes no difference.
-- The row that's made for `GET /days` or its sheet has the stored figures and settings.
+- A row of `GET /days` or its sheet has the figures and settings of its stored result.
 - An incomplete day's low and high are its degree days with the missing hours at the base and at the
   cap.
 - Readings for missing hours, whatever their temperatures, never lower a day's low or raise its high.
@@ -186,15 +187,14 @@ They say what a call does if it succeeds. That valid requests are accepted is on
 **Proved of a night,** for any readings and thresholds:
 - Its hours are those of its two days that begin from 18:00 until 09:00, with the temperatures that
   those days give them. So no estimate draws on two days.
-- Frost hours, estimated hours and missing hours are exact counts of those, and frost hours never
+- Its frost hours, estimated hours and missing hours are counted exactly, and frost hours never
   exceed the hours that aren't missing.
-- It's incomplete if it has an hour next to midnight with no reading.
-- Its lowest is a reading from those hours. No other in them is colder, or as cold and earlier, and
-  it has no lowest only if they have no reading.
-- The row that's made for `GET /night` has those figures. The compiler checks that the route saves
-  nothing, though any signed-in request notes when its session was last used.
-
-Finding the block's readings for the night, and writing `lowest_at`, are only tested.
+- It's incomplete if the hour before midnight, or the hour after, has no reading.
+- Its lowest is the coldest reading in its hours, and the earliest in a tie. It has none only if
+  those hours have no reading.
+- A row of `GET /night` has those figures. Writing the time in `lowest_at` is only tested.
+- Looking at a night saves nothing, though any signed-in request notes when its session was last
+  used.
 
 **Proved of a block's season:**
 - It has each date once, in order, with the status and range that the table above gives for its stored
@@ -204,44 +204,41 @@ Finding the block's readings for the night, and writing `lowest_at`, are only te
 - `earliest` and `latest` are the first dates on which those totals come to the target, and are null
   only if there's none. The targets keep their order.
 
-That these join up, so that an upload and a backfill narrow what the routes show, is tested with
-generated readings.
+Copying those figures into the season's sheet is only tested.
 
 **Proved of storing,** which together is why the same readings store identical results:
 - A file's readings are saved under their own block and date, and no other day's readings change.
 - What's kept for a date is the last reading that was sent for each instant. So the order, the split
   into batches and any repeats make no difference, unless one instant is given two temperatures.
-- Saving a batch finds its conflicts and no other instants, and never changes a stored temperature
-  without counting that instant. The list that's made of them has each block that has any, in order
-  of name, with the right number, first and last.
-- A removal takes just that block's readings for its period, and returns their number. What it leaves
-  of a day is what the day would hold if they had never been sent, and a day that it empties has no
-  row to count toward the quota. It changes no stored result.
-- Each slice of a backfill has its next hundred days, or all that are left. Saving it moves the
-  backfill on by that many, and changes no other day's result.
-- No route or job can change a block's settings or readings without raising its revision.
-- Each result that a slice saves is the one for its block's settings and readings at that moment,
-  even if they were changed or removed after the slice was worked out.
+- An upload never changes a stored temperature without counting it as a conflict. `conflicts` lists
+  just the blocks that have any, in order of name, with the right number, first and last.
+- A removal takes just that block's readings for its period, and returns their number. It leaves the
+  others as if those had never been sent, and changes no stored result. A day that it empties no
+  longer counts toward the quota.
+- Each turn of a backfill saves its next hundred days, or all that are left, and changes no other
+  day's result.
+- Each result is for its block's settings and readings at the moment that it's saved, even if they
+  changed while it was being worked out. No route or job can change them unnoticed.
 
-The last of those rests on three things that are only tested: that the walk through the store finds
-just a block's readings for the dates around a day, that no zone is more than a day away from UTC,
-and that each slice is saved once, to the backfill that it was worked out for. The steps are proved
-one by one. That the routes and the workers join them up is tested, with shuffled uploads, and
-with uploads, removals and backfills that race.
+The last two rest on things that are only tested: that a day's readings are all found in the store,
+that no zone is more than a day away from UTC, and that each turn is saved once, to its own backfill.
+The tests include shuffled uploads, and uploads, removals and backfills that race.
 
 **Proved of estates:**
-- A change only edits the rows of the estate that it's made for, and a request only opens the
-  signed-in estate's rows.
+- A request or a backfill can change only its own estate's data.
+- A request can read only its own estate's settings, temperatures, results and backfills. That it
+  can't learn another's block names, or which dates have readings or results, is only tested.
 - Another estate's backfills make no difference to what `GET /backfills/:id` answers, or to how it
-  refuses. This trusts the handler to pass on the caller, and says nothing of timing.
-- Saving a batch, which other estates' writes wait for, stops once it has gone through more than
-  1,440,000 readings, stored or new. How long that takes is only measured.
+  refuses. This says nothing of how long it takes.
+- Other estates' writes wait while a batch is saved, but saving stops once it has gone through more
+  than 1,440,000 readings, stored or new. How long that takes is only measured.
 - A removal is refused, and changes nothing, unless the block is the estate's own.
-- The check of a list of blocks passes exactly when they're all the estate's own. That backfills and
-  queries use it is only tested.
+- A list of blocks is accepted exactly when they're all the estate's own. That backfills and queries
+  make this check is only tested.
 
 **Only tested:**
-- Reading files, finding the stored results for `GET /days`, and writing the JSON and the sheets.
+- Reading files, finding a night's readings and the stored results for `GET /days`, and writing the
+  JSON and the sheets.
 - Checking a block's targets, listing a season's blocks once each and in order, counting its dates by
   status, and refusing more than 366.
 - Listing a night's blocks once each and in order, and refusing a bad `date`.
