@@ -48,3 +48,62 @@ are in Europe/Paris, with the default thresholds.
    and both days `measured`.
 10. **Changing a threshold can drop a block's targets.** A `PUT` with just `zone` and `frost_c` leaves
     it none.
+
+## 2027-01-07, at 67b1ccd: one small bug
+
+This review looked where the one above didn't.
+
+### The bug
+**Where clocks went back across midnight, a day with no gap is `incomplete`, and a frost hour can be
+lost.** It's rare: one night a year in America/St_Johns and America/Goose_Bay from 1987 to 2010, and
+in America/Moncton from 1993 to 2006, when 00:01 became 23:01 of the day before.
+
+- **Input.** A block in America/St_Johns, with the default thresholds, has a reading on each of the
+  72 UTC hours from `2010-11-06T00:00:00Z`. All are 3, except for -2 at `2010-11-07T03:00:00Z`, which
+  is the second 23:30 of the 6th. Backfill the 6th and the 7th, and ask for `/night?date=2010-11-07`.
+- **The right answer.** The logger never missed an hour, so by README.md both days and the night are
+  `measured`, and both days have degree days. The night has 16 hours with one reading each, so it has
+  1 frost hour. So does one of the two days.
+- **What it did.** The 7th is `incomplete`, with 1 missing hour and null degree days. The night is
+  `incomplete`, with 1 missing hour and 0 frost hours, though its lowest is -2.00 at
+  `2010-11-06T23:30:00-03:30`. The 6th is `measured`, and neither day has a frost hour.
+
+A reading every ten minutes from five past leaves the 7th and the night `incomplete` too. With hourly
+readings on the local hour, they're `measured`.
+
+### What else was tried, on the built server
+- **Clock changes.** One of each of 294 kinds, by offsets and time of day, with three days and nights
+  around each, against the block's clock. Casey's change of March 2010 also crossed midnight, and
+  left an hour `estimated` that had readings. The other differences were the half-hour changes that
+  NOTES.md explains, and three zones for which the model's older zone data has other offsets.
+- **How uploads arrive.** Chunked, compressed, unfinished, doubled, with odd part headers, with an
+  `Idempotency-Key`, and trickled over 150 s. Files with byte-order marks, odd line endings, padding
+  and stray quotes. Each was read by the rules or refused.
+- **Upgrades and copies.** The last build without seasons was killed during a backfill, and this one
+  finished it with the same sheet. So did four copies of the folder that were made during a backfill.
+  Going back to the old build is refused, and loses nothing.
+- **Running short.** While writes failed, an upload got 507 and stored nothing, and nights were still
+  served. The backfill then finished by itself, with the same sheet. With 256 MB of memory, five of
+  twelve 8 MB uploads at once got 500, and the server stayed up.
+- **Load.** Another estate's upload, night and backfill of 20 blocks each took at most 0.6 s during
+  each of these: 300 estates' ten-year backfills, backfills that uploads kept overtaking, the largest
+  `/days` after a restart, and deleting an estate with 20 million readings. A day of uploads for 500
+  blocks, one each minute, gave the right night. 500 loggers logged in at once in 2 s.
+
+### For the owner to decide
+These add to the list above. The worst is first.
+
+11. **Ditto marks in a column of notes swallow the rows between them.** Give a night 1 on each hour,
+    but -3 from 01:00 to 06:00, and a `note` of just `"` at 00:00 and at 06:00. That's valid CSV with
+    one long cell, so the upload gets 200, with 9 readings of the 15. The night is `estimated`, with 0
+    frost hours and a lowest of 1.00. Should a cell with a line break refuse the file?
+12. **Behind a proxy, a stranger can keep an estate from logging in.** README.md advises a proxy, but
+    doesn't mention `STET_BEHIND_PROXY`. Without it, all callers count as one address. While one kept
+    sending wrong passwords for an estate, the right one from elsewhere got 429. With it, that got 200.
+13. **Slow loggers can shut out their own manager's morning check.** While 140 uploads trickled in,
+    the estate's `GET /night` got 429, since they fill its 128 open requests. Other estates' didn't.
+14. **One sensor's error code holds back every block in the batch.** A -99 in one block's file refuses
+    another block's frosty night too, which then shows no readings. Should such a row be a gap?
+15. **A logger that reuses an `Idempotency-Key` is told `already_done`, even for new readings.** They
+    aren't stored. The status is 409, but a logger could take that name for success. Another write can
+    tell the two apart: a `PUT` with the key of a different `PUT` gets `key_reused`.
