@@ -81,6 +81,44 @@ test "looking at a night stores nothing, so it works on a full disk" with scenar
   })
 }
 
+// A night at 1, but for -3 from 01:00 to 06:00. Its notes are at 00:00 and at 06:00.
+fn noted_night(at_midnight: Str, at_six: Str) -> Text {
+  first = time.parse(evening) else panic("that's a timestamp")
+  var file = "time,temperature_c,note\n"
+  for hour in 0..15 {
+    note = if hour == 6 { at_midnight } else if hour == 12 { at_six } else { "" }
+    file.add("{first + 1h * hour},{if 7 <= hour <= 12 { -3 } else { 1 }},{note}\n")
+  }
+
+  file
+}
+
+test "a cell with a line break refuses the file, so ditto marks can't swallow rows" with scenarios {
+  with_server(() => {
+    ann = sign_up("ann")
+    add_block(ann, "north", "Europe/Paris")
+    dittos = noted_night(`"`, `"`)
+    for (file, line) in [
+      (dittos, 8),
+      (dittos.replace("\n", "\r\n"), 8),
+      (dittos.replace(`,1,"`, `,,"`), 8),
+      (noted_night("\"fans on\nby hand\"", ""), 8),
+      (noted_night(`"`, `"fans on"`), 8),
+      (noted_night("", "").replace("note", "\"a\nnote\""), 1),
+    ] {
+      reply = upload(ann, [("north", file)])
+      expect reply.status() == 400 and reply.text_at("error") == "bad_file"
+      expect reply.int_at("file") == 1 and reply.int_at("line") == line
+      expect reply.text_at("message").contains("line break")
+      expect summary(ann) == "incomplete 15 0 15 null null null"
+    }
+
+    quoted = upload(ann, [("north", noted_night(`"fans on, 2"" of snow"`, `""""`))])
+    expect quoted.status() == 200 and quoted.int_at("readings") == 15
+    expect summary(ann) == "measured 15 0 0 6 -3.00 2026-04-10T01:00:00+02:00"
+  })
+}
+
 test "a short dip is the lowest, though it makes no frost hour" with scenarios {
   with_server(() => {
     ann = estate_with("east", logger_file(evening, steady(15, 2)) + "2026-04-10T05:20:00+02:00,-1")
