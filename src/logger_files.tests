@@ -96,3 +96,31 @@ test "whatever other columns a file has, and wherever they are, it's read the sa
   file = read(concat([header.join(","), "\n", row.join(","), "\n"]))
   expect file == LoggerFile { readings: [reading("2026-04-01T05:00:00Z", -1.5)], blank_rows: 0 }
 }
+
+// What a note is made of. Nothing quotes it, so it may be good CSV or bad.
+table Scrap | text: Str {
+  quote     | "\""
+  comma     | ","
+  line_feed | "\n"
+  cr        | "\r"
+  word      | "fans"
+}
+
+test "whatever its notes are, a file is refused or has every line's reading" (
+  notes: List<List<Scrap>>,
+) {
+  is_note_first = each(false, true)
+  var text: Text = if is_note_first { "note,time,temperature_c" } else { "time,temperature_c,note" }
+  var written = List<Reading>()
+
+  // Few files would be accepted if they had many long notes.
+  for hour, scraps in notes.first_items(4) {
+    note = scraps.first_items(3).map(scrap => scrap.text).join("")
+    at = Moment.epoch() + 1h * hour
+    text.add(if is_note_first { "\n{note},{at},-3" } else { "\n{at},-3,{note}" })
+    written.push(Reading { at, temperature: -3 })
+  }
+
+  file = read(text) catch _ { return }
+  expect file.readings == written
+}
