@@ -52,6 +52,12 @@ That gives:
 | `GET /night?date=…` | Shows each block's frost hours and lowest reading for the night that ends on that date. It takes `block` too |
 | `GET /healthz` | Says that the server is ready |
 
+## Setting up a logger
+
+- **No cell may have a line break,** even in quotes, in the header or in a column that's ignored.
+  Such a file gets 400 `bad_file`, with the line on which that row begins. A ditto mark (`"`) opens a
+  quoted cell, so write it as `""""`.
+
 ## The morning check
 
 Once the loggers have uploaded, ask for the night that ended this morning. It needs no backfill, and

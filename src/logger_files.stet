@@ -4,6 +4,7 @@ import time
 import ./weather { Celsius, Degrees, Instant, Reading }
 
 const max_columns = 1_000
+const line_breaks = ascii_set("\r\n")
 
 pub data LoggerFile { readings: List<Reading>, blank_rows: Int }
 
@@ -11,16 +12,17 @@ pub data BadFile { line: Int, reason: Text }
 
 pub fn read(contents: [u8]) -> LoggerFile fails BadFile {
   // Only ASCII matters in our two columns, so the others may be in any encoding.
-  read_rows(contents.utf8_lossy()) catch csv.ParseError(e) {
-    fail BadFile { line: e.line, reason: e.kind.message().text() }
-  }
-}
+  text = contents.utf8_lossy()
 
-fn read_rows(text: Str) -> LoggerFile {
   // A named reader would refuse other columns that share a name.
   var rows = csv.reader(text, ',')
   rows.max_cells = max_columns
-  names = if rows.next() { rows.row.map(name => copy name.trim().lower_ascii()) } else { [] }
+  names = if next_row(edit rows) {
+    rows.row.map(name => copy name.trim().lower_ascii())
+  } else {
+    []
+  }
+
   columns = (only_column(names, "time"), only_column(names, "temperature_c"))
   (some(time_column), some(temperature_column)) = columns else fail BadFile {
     line: rows.line,
@@ -28,7 +30,7 @@ fn read_rows(text: Str) -> LoggerFile {
   }
 
   var file = LoggerFile { readings: [], blank_rows: 0 }
-  while rows.next() {
+  while next_row(edit rows) {
     // This may be the only sign of a decimal comma, or of a row that was cut short.
     if rows.row.size != names.size {
       fail BadFile { line: rows.line, reason: "a row must have as many cells as the header" }
@@ -52,6 +54,22 @@ fn read_rows(text: Str) -> LoggerFile {
   }
 
   file
+}
+
+// A row has to be on one line. Otherwise two ditto marks (") in a column of notes would be read as
+// one long cell, and the readings between them would be lost.
+fn next_row(edit rows: csv.Reader) -> Bool fails BadFile {
+  reason = "a cell can't have a line break, so check this row for a quote that isn't closed"
+  is_found = rows.next() catch e {
+    if e.line > rows.line { fail BadFile { line: rows.line, reason } }
+    fail BadFile { line: e.line, reason: e.kind.message().text() }
+  }
+
+  if is_found and rows.row.any(cell => cell.find_in(line_breaks) is not none) {
+    fail BadFile { line: rows.line, reason }
+  }
+
+  is_found
 }
 
 // Returns none if there are two, since either might be the one that's meant.

@@ -80,7 +80,7 @@ data OtherColumn { position: u8, heading: List<u8>, cell: List<u8> }
 // Any bytes can be a CSV cell once they're quoted.
 fn quoted(bytes: [u8]) -> List<u8> { concat(["\"", bytes.replace("\"", "\"\""), "\""]) }
 
-test "whatever other columns a file has, and wherever they are, it's read the same" (
+test "whatever other columns a file has, it's read the same, unless they have a line break" (
   others: List<OtherColumn>,
 ) {
   var header: List<List<u8>> = [quoted("time"), quoted("temperature_c")]
@@ -93,8 +93,28 @@ test "whatever other columns a file has, and wherever they are, it's read the sa
     row.insert(at, quoted(other.cell))
   }
 
-  file = read(concat([header.join(","), "\n", row.join(","), "\n"]))
-  expect file == LoggerFile { readings: [reading("2026-04-01T05:00:00Z", -1.5)], blank_rows: 0 }
+  lines = [header.join(","), row.join(",")]
+  if lines.find_where(line => line.has('\n') or line.has('\r')) is some(index) {
+    expect read(lines.join("\n")) fails BadFile(bad) and bad.line == index + 1
+  }
+
+  unbroken = lines.map(line => line.replace("\n", " ").replace("\r", " "))
+  expect read(concat([unbroken.join("\n"), "\n"]))
+    == LoggerFile { readings: [reading("2026-04-01T05:00:00Z", -1.5)], blank_rows: 0 }
+}
+
+test "a line break in any cell is refused, with the line on which its row begins" {
+  cut = each("\n", "\r\n", "\r")
+  row = each(
+    "\"2026-04-01T06:00:00Z{cut}\",3,",
+    "2026-04-01T06:00:00Z,\"{cut}\",",
+    "2026-04-01T06:00:00Z,3,\"fans{cut}on\"",
+    "2026-04-01T06:00:00Z,3,,\"fans{cut}on\"",
+  )
+
+  expect read("time,temperature_c,note\n\n{row}\n") fails BadFile(bad)
+    and bad.line == 3
+    and bad.reason.contains("line break")
 }
 
 // What a note is made of. Nothing quotes it, so it may be good CSV or bad.
