@@ -1,7 +1,8 @@
 import tasks
 import server/scenarios { TestClient, anonymous, set_disk_fault }
 import ./clients {
-  add_block, backfill, logger_file, remove_readings, sign_up, steady, upload, with_server,
+  add_block, ask_for_backfill, backfill, logger_file, remove_readings, sign_up, steady, upload,
+  with_server,
 }
 
 const evening = "2026-04-09T18:00:00+02:00"
@@ -116,6 +117,30 @@ test "a cell with a line break refuses the file, so ditto marks can't swallow ro
     quoted = upload(ann, [("north", noted_night(`"fans on, 2"" of snow"`, `""""`))])
     expect quoted.status() == 200 and quoted.int_at("readings") == 15
     expect summary(ann) == "measured 15 0 0 6 -3.00 2026-04-10T01:00:00+02:00"
+  })
+}
+
+test "a logger that always sends one idempotency key has all its readings stored" with scenarios {
+  with_server(() => {
+    ann = sign_up("ann")
+    add_block(ann, "west", "Europe/Paris")
+    logger = ann.with_header("idempotency-key", "logger-7")
+    for _ in 0..2 {
+      reply = upload(logger, [("west", logger_file(evening, steady(6, 1)))])
+      expect reply.status() == 200 and reply.int_at("readings") == 6
+      expect reply.json_at("conflicts") == "[]"
+    }
+
+    morning = upload(logger, [("west", logger_file("2026-04-10T00:00:00+02:00", steady(9, -3)))])
+    expect morning.status() == 200 and morning.int_at("readings") == 9
+    expect summary(ann) == "measured 15 0 0 9 -3.00 2026-04-10T00:00:00+02:00"
+
+    // Other routes still go by the key.
+    manager = ann.with_header("idempotency-key", "manager-1")
+    ids = [1, 2].map(
+      _ => ask_for_backfill(manager, ["west"], "2026-04-10", "2026-04-10").text_at("id")
+    )
+    expect ids[0] == ids[1]
   })
 }
 
