@@ -30,7 +30,8 @@
 13. A night never has more frost hours than it has hours, and no reading in it is colder than its
     `lowest_c`.
 14. Looking at a night changes nothing that's stored.
-15. When an upload gets 200, each line of its files that has a reading was taken in.
+15. When an upload gets 200, each line of its files that has a reading was taken in. An upload is
+    never told that it was already done.
 
 ## Other rules
 - Temperatures are in Celsius, from -90 to 70, and dates are from 1970 to 2099.

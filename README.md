@@ -57,6 +57,7 @@ That gives:
 - **No cell may have a line break,** even in quotes, in the header or in a column that's ignored.
   Such a file gets 400 `bad_file`, with the line on which that row begins. A ditto mark (`"`) opens a
   quoted cell, so write it as `""""`.
+- **Sending a file twice is harmless,** so an upload's `Idempotency-Key` is ignored.
 
 ## The morning check
 

@@ -4,6 +4,7 @@ import error
 import json { Json }
 import multipart
 import server/http { Request, Response, SignedIn }
+import server/rules
 import server/verbs { Verbs }
 import ./access
 import ./conflicts { BlockConflicts }
@@ -58,7 +59,8 @@ fn receive(caller: SignedIn<Text>, request: Request, form: multipart.Form) -> Re
     )
   }
 
-  database.write(request, caller, (state, tx) => {
+  // Sending a file twice is harmless, and a logger may use one key for all of its files.
+  database.write(request, rules.caller(caller).ignore_idempotency_key(), (state, tx) => {
     found = readings.save(edit state, access.writer_for(tx), batch)
     http.json_of(200, Received { ..received, conflicts: conflicts.summarize(found) })
   })

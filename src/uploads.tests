@@ -37,6 +37,27 @@ test "a refusal says which file is at fault" with scenarios {
   })
 }
 
+test "an upload is answered as if it had no idempotency key, whatever its key is" with scenarios {
+  with_server(() => {
+    ann = estate_with_blocks()
+    put_east = ann.with_header("idempotency-key", "east-1")
+    add_block(put_east, "east")
+    for hour, key in ["east-1", "fresh", "", "two words", "é", "k".repeat(5_000)] {
+      logger = ann.with_header("idempotency-key", key)
+      for degrees in [1, 1, -99, -3] {
+        file = logger_file("2026-04-01T0{hour}:00:00Z", [degrees])
+        (keyed, plain) = (upload(logger, [("north", file)]), upload(ann, [("south", file)]))
+        expect keyed.status() == plain.status()
+        expect keyed.body == plain.body.replace("south", "north")
+      }
+    }
+
+    // An upload neither uses up a key nor frees one.
+    add_block(ann.with_header("idempotency-key", "fresh"), "west")
+    expect put_east.put("/blocks/west", `{"zone":"UTC"}`).text_at("error") == "key_reused"
+  })
+}
+
 test "a block has at most 1,440 readings a day, and a refused batch saves nothing" with scenarios {
   with_server(() => {
     ann = estate_with_blocks()
