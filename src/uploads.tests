@@ -1,6 +1,6 @@
 import tasks
-import server/scenarios { TestClient, set_disk_fault, wait }
-import ./clients { add_block, logger_file, sign_up, steady, upload, with_server }
+import server/scenarios { TestClient, becomes_true, set_disk_fault, wait }
+import ./clients { add_block, ask_for_backfill, logger_file, sign_up, steady, upload, with_server }
 
 fn estate_with_blocks() -> TestClient {
   ann = sign_up("ann")
@@ -94,6 +94,42 @@ test "an estate that floods the server with batches doesn't shut out another" wi
     )
 
     expect statuses.count(it => it == 200) == 128 and statuses.count(it => it == 429) == 12
+  })
+}
+
+test "an estate's stalled uploads don't shut out its own morning check" with scenarios {
+  with_server(() => {
+    (ann, bo) = (sign_up("ann"), sign_up("bo"))
+    blocks = List<Text>.filled_by(500, i => "block-{i.zero_pad(3)}")
+    for block in blocks { add_block(ann, block) }
+    add_block(bo, "north")
+    file = logger_file("2026-04-10T01:00:00Z", [-3])
+    (replies, _) = tasks.all(
+      () => tasks.map_index(500, i => upload(ann.with_slow_body(50s), [(blocks[i], file)])),
+      () => {
+        wait(5s)
+        (manager, other) = (ann.with_timeout(1s), bo.with_timeout(1s))
+        expect manager.get("/night?date=2026-04-10").status() == 200
+        expect manager.get("/days?from=2026-04-10&to=2026-04-10").status() == 200
+        add_block(manager, blocks[0])
+        id = ask_for_backfill(manager, [blocks[0]], "2026-04-10", "2026-04-10").text_at("id")
+        expect becomes_true(1s, () => manager.get("/backfills/{id}").text_at("status") == "done")
+        expect upload(other, [("north", file)]).status() == 200
+        expect other.get("/night?date=2026-04-10").int_at("nights.0.frost_hours") == 1
+      },
+    )
+
+    // Those beyond 128 are told to retry, and store nothing.
+    expect replies.count(reply => reply.status() == 200) == 128
+    for i, reply in replies {
+      stored = ann.get("/night?date=2026-04-10&block={blocks[i]}").json_at("nights.0.lowest_c")
+      if reply.status() == 200 {
+        expect stored == "-3.00"
+      } else {
+        expect reply.status() == 429 and reply.header("retry-after").to_int() is not none
+        expect stored == "null"
+      }
+    }
   })
 }
 
