@@ -34,12 +34,11 @@ pub fn logger_file(first: Str, temperatures: [Int?]) -> Text {
 pub fn steady(hours: Int, degrees: Int?) -> List<Int?> { List.filled(hours, degrees) }
 
 // Sends a batch, in which each pair is a block and a file.
-pub fn upload(estate: TestClient, files: [(Text, Text)]) -> Reply {
+pub fn upload(estate: TestClient, files: [(Text, Text)], path: Str = "/readings") -> Reply {
   var parts = List<multipart.Part>()
   for (block, text) in files { parts.push(:file(block, "logger.csv", "text/csv", text)) }
   form = multipart.encode(parts) catch _ { panic("that's a form") }
-  estate.with_header("content-type", form.content_type)
-    .call_with_bytes("POST", "/readings", form.body)
+  estate.with_header("content-type", form.content_type).call_with_bytes("POST", path, form.body)
 }
 
 pub fn ask_for_backfill(estate: TestClient, blocks: List<Text>, from: Str, to: Str) -> Reply {

@@ -1,6 +1,8 @@
 import tasks
 import server/scenarios { TestClient, becomes_true, set_disk_fault, wait }
-import ./clients { add_block, ask_for_backfill, logger_file, sign_up, steady, upload, with_server }
+import ./clients {
+  add_block, ask_for_backfill, logger_file, remove_readings, sign_up, steady, upload, with_server,
+}
 
 fn estate_with_blocks() -> TestClient {
   ann = sign_up("ann")
@@ -130,6 +132,58 @@ test "an estate's stalled uploads don't shut out its own morning check" with sce
         expect stored == "null"
       }
     }
+  })
+}
+
+// The statuses of all that an estate can ask for, apart from uploading, removing and leaving.
+fn other_statuses(estate: TestClient) -> List<Int> {
+  asked = ask_for_backfill(estate, ["north"], "2026-04-10", "2026-04-10")
+  if asked.status() != 202 { return [asked.status()] }
+  dates = "from=2026-04-10&to=2026-04-10"
+  paths: List<Text> = ["/blocks", "/night?date=2026-04-10", "/backfills/{asked.text_at("id")}"]
+    + ["days", "days.csv", "season", "season.csv"].map(name => "/{name}?{dates}")
+  paths.map(path => estate.get(path).status())
+    + ["north", "readings"].map(name => estate.put("/blocks/{name}", `{"zone":"UTC"}`).status())
+}
+
+test "open uploads only use up the share that they have with removals" with scenarios {
+  set_time_limit(120s)
+  with_server(() => {
+    ann = estate_with_blocks()
+    count = each(127, 128, 300)
+
+    // They're either still arriving or waiting for their turns, and spell their path in any way.
+    is_arriving = each(true, false)
+    logger = ann.with_slow_body(if is_arriving { 50s } else { 0s })
+    if not is_arriving { set_disk_fault(:slow(100ms)) }
+    paths = ["/readings", "/%72eading%73", "/readings?logger=7"]
+    file = logger_file("2026-04-10T01:00:00Z", [-3])
+    (statuses, _) = tasks.all(
+      () => tasks.map_index(count, i => upload(logger, [("north", file)], paths[i % 3]).status()),
+      () => {
+        wait(50ms)
+        noon = "2026-04-10T12:00:00Z"
+        (removal, others) = tasks.all(
+          () => remove_readings(ann, "north", noon, noon),
+          () => tasks.map_index(3, _ => other_statuses(ann.with_timeout(2s))),
+        )
+
+        expect others.all(it => it == List.filled(9, 200))
+        expect removal.status() == if count < 128 { 200 } else { 429 }
+      },
+    )
+
+    expect statuses.count(it => it == 200) == min(count, 128)
+    expect statuses.count(it => it == 429) == count - min(count, 128)
+  })
+}
+
+test "an estate's other requests are still limited to 128 at once" with scenarios {
+  with_server(() => {
+    ann = estate_with_blocks()
+    set_disk_fault(:slow(1s))
+    statuses = tasks.map_index(140, _ => ann.put("/blocks/north", `{"zone":"UTC"}`).status())
+    expect statuses.count(it => it == 200) == 128 and statuses.count(it => it == 429) == 12
   })
 }
 
