@@ -32,6 +32,8 @@
 14. Looking at a night changes nothing that's stored.
 15. When an upload gets 200, each line of its files that has a reading was taken in. An upload is
     never told that it was already done.
+16. However many uploads an estate has open, they never get its morning check, its other reads, its
+    block settings or its backfills refused.
 
 ## Other rules
 - Temperatures are in Celsius, from -90 to 70, and dates are from 1970 to 2099.
@@ -86,8 +88,9 @@
 - A block's name is 1 to 64 of a-z, 0-9, - and _. Both sheets put a ' before names such as 3-4
   and 007, but not before mar12 or block-1.
 - An estate may have 500 blocks, 5,000,000 days of readings over all its blocks, 1,440 readings in a
-  block's UTC day, 1,000,000 backfills of which 100 are unfinished, and 128 requests open at once.
-  Its 2,001st session ends the one that was used least recently.
+  block's UTC day, and 1,000,000 backfills of which 100 are unfinished. It may have 128 uploads and
+  removals open at once, and 128 other requests. Its 2,001st session ends the one that was used least
+  recently.
 - A batch may have 8 MiB, 1,000 files and 10,000 days over all its blocks, and a file 1,000 columns.
   The UTC days that it adds to may hold 1,440,000 readings in all, counting its own. That's 1,000
   full days, or over ten years of a reading every five minutes. A larger one has to be split.

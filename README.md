@@ -58,6 +58,9 @@ That gives:
   Such a file gets 400 `bad_file`, with the line on which that row begins. A ditto mark (`"`) opens a
   quoted cell, so write it as `""""`.
 - **Sending a file twice is harmless,** so an upload's `Idempotency-Key` is ignored.
+- **A logger has to retry after a 429.** An estate may have 128 uploads and removals open at once. A
+  further one stores nothing, and its `Retry-After` says how long to wait. They don't count against
+  the estate's other requests, so stuck loggers can't get a morning check refused.
 
 ## The morning check
 

@@ -20,6 +20,7 @@ import ./removals
 import ./results
 import ./seasons
 import ./state { database }
+import ./turns
 import ./uploads
 import ./workers { Workers }
 
@@ -46,6 +47,7 @@ fn add_routes(edit router: http.Router<Text>) {
 
 fn sign_in(request: http.SignInRequest) -> auth.SignIn<Text> {
   members.identify_caller(request, database.members())
+    .limit_by_tenant(estate => turns.tenant_for(estate, request.without_body()))
 }
 
 // HOSTS lists the names that the server answers to, and DATA is the folder for its data.

@@ -1,7 +1,14 @@
 // Has uploads and removals take turns, since each can keep the store's other writers waiting.
 import error
-import server/http { Response }
+import server/http { Request, Response }
 import server/slots
+
+// Names the tenant that an estate's request counts against. Its uploads and removals are one, so
+// that they share a turn. The rest are another, so that slow loggers can't shut out a manager. The
+// path is decoded because the router decodes it too.
+pub fn tenant_for(estate: Str, request: Request) -> Text {
+  if request.path.percent_decode() == "/readings" { "{estate}/readings" } else { estate }
+}
 
 // An estate's go one at a time, so that its history doesn't queue up ahead of other writers. The
 // route needs a time limit that allows for a minute's wait.
