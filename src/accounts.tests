@@ -1,6 +1,6 @@
 import tasks
 import server/scenarios { Reply, TestClient, anonymous, wait }
-import ./clients { sign_up }
+import ./clients { add_block, logger_file, sign_up, upload }
 import ./main
 
 const readme: Str = embed "../README.md"
@@ -51,5 +51,36 @@ test "behind a proxy as README.md says, a stranger's guesses don't shut out a ma
   scenarios.run(main.main, settings: proxy_settings(), () => {
     statuses = logins_during_guesses(_ => forwarded_for("192.0.2.1"), forwarded_for("192.0.2.2"))
     expect statuses == List.filled(6, 200)
+  })
+}
+
+// How many of twelve wrong passwords are checked without a wait. One address gets five.
+fn quick_guesses(stranger: fn(Int) -> TestClient) -> Int {
+  _ = sign_up("clos-ann")
+  replies = List.filled_by(12, i => log_in_with(stranger(i).with_timeout(20ms), "guess-{i}"))
+  replies.count(reply => reply.end is :status(401))
+}
+
+test "a caller's address is the one that a proxy gives, and never one that it claims"
+    with scenarios {
+  // A proxy adds its caller's address after any that the caller sent.
+  (has_proxy, header, expected) = each(
+    (true, "192.0.N.1", 12),
+    (true, "192.0.2.2, 192.0.N.1", 12),
+    (true, "192.0.N.1, 192.0.2.1", 5),
+    (false, "192.0.N.1", 5),
+  )
+
+  scenarios.run(main.main, settings: if has_proxy { proxy_settings() } else { [] }, () => {
+    expect quick_guesses(i => forwarded_for(header.replace("N", "{i}"))) == expected
+  })
+}
+
+test "behind a proxy as README.md says, an estate can use the site's public name" with scenarios {
+  scenarios.run(main.main, settings: proxy_settings(), () => {
+    ann = sign_up("ann").with_host("vines.example.com").with_header("x-forwarded-for", "192.0.2.2")
+    add_block(ann, "north")
+    expect upload(ann, [("north", logger_file("2026-04-10T01:00:00Z", [-3]))]).status() == 200
+    expect ann.get("/night?date=2026-04-10").int_at("nights.0.frost_hours") == 1
   })
 }
