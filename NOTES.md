@@ -34,6 +34,8 @@
     never told that it was already done.
 16. However many uploads an estate has open, they never get its morning check, its other reads, its
     block settings or its backfills refused.
+17. Behind a proxy that's set up as README.md says, callers' addresses are told apart. Without a proxy,
+    a caller can't pass for another address.
 
 ## Other rules
 - Temperatures are in Celsius, from -90 to 70, and dates are from 1970 to 2099.

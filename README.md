@@ -12,6 +12,14 @@ share it: backfills take turns, a hundred days at a time, and go on after a rest
 
 It listens on 127.0.0.1:8080, and keeps its data in data/. `HOST`, `PORT` and `DATA` change those.
 It doesn't speak TLS, so put a proxy in front of it before loggers send passwords over a network.
+The proxy has to be on the same machine or at a private address, and add each caller's address to the
+end of `X-Forwarded-For`. Then start the server like this:
+
+    STET_BEHIND_PROXY=https tmp/main
+
+Without that setting, all callers have the proxy's address, so a stranger's wrong passwords can get
+your right one refused. Don't set it if callers can reach the server without the proxy, or they could
+pass for other addresses.
 
 Sign up an estate, add a block, upload a logger's file, backfill, and download the sheet:
 
