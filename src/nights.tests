@@ -177,6 +177,48 @@ test "a night has 14 or 16 hours when the clocks change" with scenarios {
   })
 }
 
+// Each stored day's status, its hours of each kind, and its degree days.
+fn backfilled(estate: TestClient, from: Str, to: Str) -> List<Text> {
+  backfill(estate, ["north"], from, to)
+  reply = estate.get("/days?from={from}&to={to}")
+  List.filled_by(reply.int_at("days.size"), i => {
+    ["status", "hours", "estimated_hours", "missing_hours", "frost_hours", "degree_days"]
+      .map(field => reply.json_at("days.{i}.{field}"))
+      .join(" ")
+      .replace("\"", "")
+  })
+}
+
+test "where clocks went back across midnight, the repeated stretch is part of the new day"
+    with scenarios {
+  with_server(() => {
+    // At 00:01 on the 7th, St. John's went back to 23:01 on the 6th.
+    file = logger_file("2010-11-06T00:00:00Z", steady(27, 3) + steady(1, -2) + steady(44, 3))
+    ann = estate_with("north", file, "America/St_Johns")
+    expect backfilled(ann, "2010-11-06", "2010-11-07")
+      == ["measured 24 0 0 0 0.00", "measured 25 0 0 1 0.00"]
+    expect summary(ann, "2010-11-07") == "measured 16 0 0 1 -2.00 2010-11-06T23:30:00-03:30"
+
+    // This gap's neighbors show the 6th and the 7th.
+    reply = remove_readings(ann, "north", "2010-11-07T04:00:00Z", "2010-11-07T05:00:00Z")
+    expect reply.int_at("removed") == 2
+    expect backfilled(ann, "2010-11-06", "2010-11-07")
+      == ["measured 24 0 0 0 0.00", "incomplete 25 0 2 1 null"]
+    expect summary(ann, "2010-11-07") == "incomplete 16 0 2 1 -2.00 2010-11-06T23:30:00-03:30"
+  })
+}
+
+test "a reading from a repeated hour counts in that hour, and in no other" with scenarios {
+  with_server(() => {
+    // At 02:00 on the 5th, Casey went back to 23:00 on the 4th.
+    file = logger_file("2010-03-03T00:00:00Z", steady(39, -3) + steady(1, 5) + steady(56, -3))
+    ann = estate_with("north", file, "Antarctica/Casey")
+    expect backfilled(ann, "2010-03-04", "2010-03-05")
+      == ["measured 24 0 0 24 0.00", "measured 27 0 0 26 0.00"]
+    expect summary(ann, "2010-03-05") == "measured 18 0 0 17 -3.00 2010-03-04T18:00:00+11:00"
+  })
+}
+
 test "a neighbor is found at either end of its day, in the furthest zones" with scenarios {
   with_server(() => {
     (zone_name, offset) = each(("Pacific/Kiritimati", "+14:00"), ("Etc/GMT+12", "-12:00"))
