@@ -70,6 +70,25 @@ pub fn timed_hours(readings: [Reading], local: Zone, date: Date) -> List<TimedHo
     }
   }
 
+  // A reading counts in the hour in which it was taken, so that's never missing or estimated.
+  claim every timed in result {
+    every reading in readings {
+      if timed.begins <= reading.at < timed.begins + 1h {
+        timed.readings.has(reading) and timed.hour is :measured(_)
+      }
+    }
+  }
+
+  // It counts in no other, though the last hour may be longer, until the next day begins.
+  claim every index, timed in result {
+    every reading in timed.readings {
+      timed.begins <= reading.at
+        and (reading.at < timed.begins + 1h or index == result.size - 1)
+        and date.plus_days(1) is some(next)
+        and reading.at < local.start_of_day(next)
+    }
+  }
+
   // An hour next to midnight is never estimated.
   claim every index, timed in result {
     if (index == 0 or index == result.size - 1) and timed.readings.is_empty() {

@@ -79,18 +79,25 @@ test "an incomplete day's range counts its estimates, and all of its 25 hours" {
 }
 
 type Temperature = Int where -10 <= it <= 45
-type Minute = Int where -120 <= it < 26 * 60
+type Minute = Int where -120 <= it < 28 * 60
+
+// Where clocks went back across midnight, it was within these minutes.
+type EarlyMinute = Int where 0 <= it < 6 * 60
 
 // A plain version in floats, written from the README. It takes minutes since the day began, and
-// returns each hour's temperature.
-fn model(readings: [(Minute, Temperature)], hour_count: Int) -> List<F64?> {
+// returns each hour's temperature. The clock showed the day before from `repeated.0` until
+// `repeated.1`.
+fn model(readings: [(Minute, Temperature)], hour_count: Int, repeated: (Int, Int)) -> List<F64?> {
   var known = List<(Int, F64)>(), temperatures = List<F64?>.filled(hour_count, none)
   for hour in 0..hour_count {
     inside = readings.filter(((minute, _)) => hour * 60 <= minute < hour * 60 + 60)
     if inside.is_empty() { continue }
     average = F64(inside.sum(((_, degrees)) => degrees)) / F64(inside.size)
     if known.last() is some((last_hour, last)) {
+      sides = readings.filter(((minute, _)) => last_hour * 60 <= minute < hour * 60 + 60)
+      dates = Set.of(sides.map(((minute, _)) => repeated.0 <= minute < repeated.1))
       for gap in last_hour + 1..hour {
+        if dates.size > 1 { break }
         temperatures[gap] = last + (average - last) * F64(gap - last_hour) / F64(hour - last_hour)
       }
     }
@@ -104,18 +111,25 @@ fn model(readings: [(Minute, Temperature)], hour_count: Int) -> List<F64?> {
 
 test "any day agrees with a plain version, in any order of readings" (
   scattered: List<(Minute, Temperature)>,
+  early: List<(EarlyMinute, Temperature)>,
   first: Temperature?,
   last: Temperature?,
   seed: u64,
 ) {
-  (date, midnight, hour_count) = each(
-    ("2026-03-29", "2026-03-29T00:00:00+01:00", 23),
-    ("2026-07-14", "2026-07-14T00:00:00+02:00", 24),
-    ("2026-10-25", "2026-10-25T00:00:00+02:00", 25),
+  (zone_name, date, midnight, hour_count, repeated) = each(
+    ("Europe/Paris", "2026-03-29", "2026-03-29T00:00:00+01:00", 23, (0, 0)),
+    ("Europe/Paris", "2026-07-14", "2026-07-14T00:00:00+02:00", 24, (0, 0)),
+    ("Europe/Paris", "2026-10-25", "2026-10-25T00:00:00+02:00", 25, (0, 0)),
+    ("America/St_Johns", "2010-11-06", "2010-11-06T00:00:00-02:30", 24, (0, 0)),
+    ("America/St_Johns", "2010-11-07", "2010-11-07T00:00:00-02:30", 25, (1, 60)),
+    ("America/Goose_Bay", "1988-10-30", "1988-10-30T00:00:00-02:00", 26, (1, 120)),
+    ("Antarctica/Casey", "2010-03-04", "2010-03-04T00:00:00+11:00", 24, (0, 0)),
+    ("Antarctica/Casey", "2010-03-05", "2010-03-05T00:00:00+11:00", 27, (120, 180)),
   )
 
   // Few days would be complete by chance.
   var given = copy scattered
+  for (minute, degrees) in early.first_items(3) { given.push((minute, degrees)) }
   if first is some(degrees) { given.push((0, degrees)) }
   if last is some(degrees) { given.push((hour_count * 60 - 1, degrees)) }
 
@@ -124,13 +138,16 @@ test "any day agrees with a plain version, in any order of readings" (
     temperature: Celsius(degrees),
   })
 
-  totals = day_in("Europe/Paris", date, readings)
+  totals = day_in(zone_name, date, readings)
   var rng = random.new(seed)
   rng.shuffle(edit readings)
-  expect day_in("Europe/Paris", date, readings) == totals
+  expect day_in(zone_name, date, readings) == totals
 
-  known = model(given, hour_count).filter_map(temperature => temperature)
+  known = model(given, hour_count, repeated).filter_map(temperature => temperature)
   expect totals.missing_hours == hour_count - known.size
+  inside = given.filter(((minute, _)) => 0 <= minute < hour_count * 60)
+  measured_hours = Set.of(inside.map(((minute, _)) => minute / 60)).size
+  expect totals.estimated_hours == known.size - measured_hours
 
   // The program rounds an hour's mean down to a hundredth, and then an estimate.
   expect known.count(t => t < -0.000001) <= totals.frost_hours <= known.count(t => t < 0.01)

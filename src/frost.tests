@@ -89,11 +89,18 @@ test "a night has the hours that begin in it, whatever the clocks do" {
 type Temperature = Int where -3 <= it <= 3
 
 // These count from the midnight that begins the evening's date.
-type Minute = Int where -60 <= it < 50 * 60
+type Minute = Int where -60 <= it < 52 * 60
 
 // A plain version of one hour in floats, written from the ticket and the rule on midnight. Its day
-// is the hours from `first` until `end`.
-fn model(readings: [(Minute, Temperature)], hour: Int, first: Int, end: Int) -> F64? {
+// is the hours from `first` until `end`. The clock showed the evening's date again from
+// `repeated.0` until `repeated.1`.
+fn model(
+  readings: [(Minute, Temperature)],
+  hour: Int,
+  first: Int,
+  end: Int,
+  repeated: (Int, Int),
+) -> F64? {
   var known = List<(Int, F64)>()
   for other in first..end {
     inside = readings.filter(((minute, _)) => other * 60 <= minute < other * 60 + 60)
@@ -104,6 +111,8 @@ fn model(readings: [(Minute, Temperature)], hour: Int, first: Int, end: Int) -> 
   (left, earlier) = try known.last_where(((other, _)) => other <= hour)
   (right, later) = try known.first_where(((other, _)) => other >= hour)
   if left == right { return earlier }
+  sides = readings.filter(((minute, _)) => left * 60 <= minute < right * 60 + 60)
+  if Set.of(sides.map(((minute, _)) => repeated.0 <= minute < repeated.1)).size > 1 { return none }
   earlier + (later - earlier) * F64(hour - left) / F64(right - left)
 }
 
@@ -113,10 +122,12 @@ test "any night agrees with a plain version, in any order of readings" (
   after_midnight: Temperature?,
   seed: u64,
 ) {
-  (date, day_before, extra) = each(
-    ("2026-03-29", "2026-03-28T00:00:00+01:00", -1),
-    ("2026-04-10", "2026-04-09T00:00:00+02:00", 0),
-    ("2026-10-25", "2026-10-24T00:00:00+02:00", 1),
+  (zone_name, date, day_before, extra, repeated) = each(
+    ("Europe/Paris", "2026-03-29", "2026-03-28T00:00:00+01:00", -1, (0, 0)),
+    ("Europe/Paris", "2026-04-10", "2026-04-09T00:00:00+02:00", 0, (0, 0)),
+    ("Europe/Paris", "2026-10-25", "2026-10-24T00:00:00+02:00", 1, (0, 0)),
+    ("America/St_Johns", "2010-11-07", "2010-11-06T00:00:00-02:30", 1, (24 * 60 + 1, 25 * 60)),
+    ("Antarctica/Casey", "2010-03-05", "2010-03-04T00:00:00+11:00", 3, (26 * 60, 27 * 60)),
   )
 
   // Few nights would be complete by chance.
@@ -131,12 +142,12 @@ test "any night agrees with a plain version, in any order of readings" (
 
   var rng = random.new(seed)
   rng.shuffle(edit readings)
-  night = night_in("Europe/Paris", date, readings)
+  night = night_in(zone_name, date, readings)
 
   var known = List<F64>()
   for hour in 18..33 + extra {
     (first, end) = if hour < 24 { (0, 24) } else { (24, 48 + extra) }
-    known.push(model(given, hour, first, end) else continue)
+    known.push(model(given, hour, first, end, repeated) else continue)
   }
 
   inside = given.filter(((minute, _)) => 18 * 60 <= minute < (33 + extra) * 60)
