@@ -1,10 +1,7 @@
 # Notes
 
 ## Open questions
-- Should a night fill a gap that spans midnight? Its ticket calls a night one stretch of hours, whose
-  gaps are filled as usual, but SPEC.md and rules 1 and 2 forbid that estimate. The rules were kept.
-  So a night with no reading from 23:00 to 23:59, or none from 00:00 to 00:59, is `incomplete`, and
-  that gap adds no frost hours, however cold it was on each side.
+None.
 
 ## Rules that must always hold
 1. An estimated temperature never draws on readings from two different local days.
@@ -36,6 +33,8 @@
     block settings or its backfills refused.
 17. Behind a proxy that's set up as README.md says, callers' addresses are told apart. Without a proxy,
     a caller can't pass for another address.
+18. An hour that has a reading is never missing or estimated, and no estimate draws on readings whose
+    clock showed different dates.
 
 ## Other rules
 - Temperatures are in Celsius, from -90 to 70, and dates are from 1970 to 2099.
@@ -46,6 +45,10 @@
 - Any gap within a day is filled, however long it is.
 - Gaps and frost go by whole hours. So silence from 23:01 to 00:58 leaves both days `measured`, and a
   short dip below the threshold may count as no frost.
+- A night with no reading from 23:00 to 23:59, or none from 00:00 to 00:59, is `incomplete`, and that
+  gap adds no frost hours, however cold it was on each side.
+- Where clocks went back across midnight, the first of the two midnights divides the days. A gap that
+  takes in the second is filled if its neighbors' readings all show one date.
 - A reading at midnight belongs to the day that it begins. So a logger has to report at least hourly
   for its days to be complete.
 - Where clocks move by half an hour, the day's last hour takes the half that's left over. A date that
@@ -65,6 +68,7 @@
 - A row with a blank temperature is a gap, and is skipped. Columns are found by name in any case, and
   other columns are ignored, even if they share a name. Two of `time` or of `temperature_c` refuse
   the file.
+- A line break in a cell is an LF or a CR, even by itself.
 - A last row without a line ending is trusted.
 - One bad row refuses the whole batch, and the reply gives its file and line.
 - Stored results change only when a backfill covers them. Each uses the block's readings and settings

@@ -172,11 +172,15 @@ hour's temperature is the mean of its readings. An hour without any is estimated
 between the nearest measured hours of the same day. Degree days are the day's average of each hour's
 warmth above the base, up to the cap. A frost hour is one that's below the frost threshold.
 
+Every reading counts in the hour in which it was taken, and in no other. Where clocks went back across
+midnight, the repeated stretch is part of the new day. A gap stays missing unless the clock showed one
+date for all the readings in the measured hours on either side of it.
+
 | `status` | Means |
 |-|-|
 | `measured` | Every hour has a reading |
 | `estimated` | Some hours were filled in, and `estimated_hours` says how many |
-| `incomplete` | A gap reaches midnight, and `missing_hours` says how long it is. There are no degree days, and the frost hours count only the other hours. They're blank if there are none |
+| `incomplete` | A gap reaches midnight, or its neighbors show two dates, and `missing_hours` says how long it is. There are no degree days, and the frost hours count only the other hours. They're blank if there are none |
 
 NOTES.md has the finer rules and the limits.
 
@@ -187,11 +191,14 @@ They cover each step by itself, when it succeeds. It's only tested that valid re
 and that the routes and the workers give each step the right caller, block, settings and readings.
 
 **Proved of a day,** for any readings and thresholds:
-- No reading from another local day can change a day's result, so no estimate draws on two days.
+- Each reading counts in the hour in which it was taken, and in no other. An hour that has one is
+  never missing or estimated.
+- No reading from outside a day can change its result, and no estimate draws on readings whose clock
+  showed different dates.
 - An hour's temperature is the mean of just its own readings, rounded down.
-- An hour without a reading is filled unless its gap reaches midnight, and the estimate lies on the
-  line between its neighbors. A day is marked incomplete exactly when its first hour or its last has
-  no reading.
+- An hour without a reading is filled unless its gap reaches midnight or its neighbors show two
+  dates, and the estimate lies on the line between them. A day is marked incomplete exactly when it
+  has such a gap.
 - Degree days are the average warmth of those hours, to the nearest hundredth. Frost hours,
   estimated hours and missing hours are exact counts of them.
 - Degree days are between zero and the cap minus the base.
@@ -257,6 +264,11 @@ The tests include shuffled uploads, and uploads, removals and backfills that rac
 **Only tested:**
 - Reading files, finding a night's readings and the stored results for `GET /days`, and writing the
   JSON and the sheets.
+- That an accepted file has every line's reading, and that an upload's `Idempotency-Key` is ignored.
+- That an estate's open uploads don't get its other requests refused. With 3,000 stalled at once, its
+  night of 500 blocks took under 0.1 s.
+- That callers' addresses are told apart behind a proxy, with the command above, and that a caller
+  can't choose its own.
 - Checking a block's targets, listing a season's blocks once each and in order, counting its dates by
   status, and refusing more than 366.
 - Listing a night's blocks once each and in order, and refusing a bad `date`.

@@ -1,23 +1,29 @@
 // Works out one local calendar day from a block's readings.
 import time
 import zone { Zone }
-import ./hours { Hour }
+import ./hours { Hour, Mean }
 import ./totals { Totals }
 import ./weather { Celsius, Date, Reading, Thresholds }
 
+// A day runs from the first time that the clock shows its date until the first that it shows the
+// next. So where clocks went back across midnight, the repeated stretch is part of the new day.
+pub spec fn is_in_day(at: Moment, local: Zone, date: Date) -> Bool {
+  date.plus_days(1) is some(next) and local.start_of_day(date) <= at < local.start_of_day(next)
+}
+
 spec fn is_in_first_hour(at: Moment, local: Zone, date: Date) -> Bool {
-  local.to_local(at).date == date and at - local.start_of_day(date) < 1h
+  is_in_day(at, local, date) and at - local.start_of_day(date) < 1h
 }
 
 spec fn is_in_last_hour(at: Moment, local: Zone, date: Date, hour_count: Size) -> Bool {
-  local.to_local(at).date == date and at - local.start_of_day(date) >= 1h * (hour_count - 1)
+  is_in_day(at, local, date) and at - local.start_of_day(date) >= 1h * (hour_count - 1)
 }
 
 // Whether an instant is in one of a local day's hours, counting from 0. The last hour has whatever
 // is left of the day.
 pub spec fn is_in_hour(at: Moment, local: Zone, date: Date, hour: Int, hour_count: Int) -> Bool {
   since_midnight = (at - local.start_of_day(date)).seconds()
-  local.to_local(at).date == date
+  is_in_day(at, local, date)
     and 3600 * hour <= since_midnight
     and (since_midnight < 3600 * (hour + 1) or hour == hour_count - 1)
 }
@@ -29,10 +35,24 @@ pub spec fn length(local: Zone, date: Date) -> Int {
 }
 
 // Whether `average` is the readings' mean, rounded down to a hundredth, or none if there are none.
-spec fn is_mean(average: Celsius?, readings: [Reading]) -> Bool {
-  temperature = average else return readings.is_empty()
+spec fn is_mean(average: Mean?, readings: [Reading], local: Zone) -> Bool {
+  Mean { temperature, date } = average else return readings.is_empty()
   total = readings.sum(reading => reading.temperature.units)
   temperature.units * readings.size <= total < (temperature.units + 1) * readings.size
+    and is_only_date(date, readings, local)
+}
+
+// Whether the clock showed `shown` for all the readings, or it's none and the clock showed two
+// dates.
+spec fn is_only_date(shown: time.Date?, readings: [Reading], local: Zone) -> Bool {
+  date = shown else return not show_one_date(readings, readings, local)
+  every reading in readings { local.to_local(reading.at).date == date }
+}
+
+spec fn show_one_date(earlier: [Reading], later: [Reading], local: Zone) -> Bool {
+  every a in earlier {
+    every b in later { local.to_local(a.at).date == local.to_local(b.at).date }
+  }
 }
 
 // Returns the totals for `date`. The readings may be in any order, and may include other days'.
@@ -46,13 +66,22 @@ pub fn work_out(readings: [Reading], local: Zone, date: Date, thresholds: Thresh
     1h * result.frost_hours <= local.start_of_day(next) - local.start_of_day(date)
   }
 
-  // A day is incomplete exactly when it has no reading in its first hour, or none in its last.
+  // A day is incomplete if it has no reading in its first hour, or none in its last. That's the
+  // only way, unless the clock showed another date for one of its readings.
   claim if result.hours >= 2 {
-    (result.status() is not :incomplete)
-      == (readings.any(reading => is_in_first_hour(reading.at, local, date))
-        and readings.any(reading => is_in_last_hour(reading.at, local, date, result.hours)))
+    has_both_ends = readings.any(reading => is_in_first_hour(reading.at, local, date))
+      and readings.any(reading => is_in_last_hour(reading.at, local, date, result.hours))
+    if result.status() is :incomplete {
+      not has_both_ends
+        or readings.any(
+          reading => is_in_day(reading.at, local, date) and local.to_local(reading.at).date != date
+        )
+    } else {
+      has_both_ends
+    }
   }
 
+  proof one_date_all_day(readings, local, date)
   totals.add_up(hours.fill_gaps(hourly_means(readings, local, date)), thresholds)
 }
 
@@ -97,8 +126,8 @@ pub fn timed_hours(readings: [Reading], local: Zone, date: Date) -> List<TimedHo
   }
 
   filled = hours.fill_gaps(hourly_means(readings, local, date))
-  own = readings.filter(reading => local.to_local(reading.at).date == date)
-  start = local.start_of_day(date)
+  (start, end) = bounds(local, date)
+  own = readings.filter(reading => start <= reading.at < end)
   List.filled_by(filled.size, index => TimedHour {
     begins: start + 1h * index,
     hour: filled[index],
@@ -106,8 +135,14 @@ pub fn timed_hours(readings: [Reading], local: Zone, date: Date) -> List<TimedHo
   })
 }
 
-// Returns the temperature of each of the day's hours, or none for an hour that has no reading.
-fn hourly_means(readings: [Reading], local: Zone, date: Date) -> List<Celsius?> {
+// When a day begins, and when the next does.
+fn bounds(local: Zone, date: Date) -> (Moment, Moment) {
+  next = date.plus_days(1) else panic("a Date is long before the year 9999")
+  (local.start_of_day(date), local.start_of_day(next))
+}
+
+// Returns the mean of each of the day's hours, or none for an hour that has no reading.
+fn hourly_means(readings: [Reading], local: Zone, date: Date) -> List<Mean?> {
   // There's one for each whole hour from this midnight to the next.
   claim date.plus_days(1) is some(next)
     and result.size == (local.start_of_day(next) - local.start_of_day(date)).seconds() / 3600
@@ -116,6 +151,7 @@ fn hourly_means(readings: [Reading], local: Zone, date: Date) -> List<Celsius?> 
     is_mean(
       result[hour],
       readings.filter(reading => is_in_hour(reading.at, local, date, hour, result.size)),
+      local,
     )
   }
 
@@ -125,9 +161,8 @@ fn hourly_means(readings: [Reading], local: Zone, date: Date) -> List<Celsius?> 
         == readings.any(reading => is_in_last_hour(reading.at, local, date, result.size))
   }
 
-  own = readings.filter(reading => local.to_local(reading.at).date == date)
-  start = local.start_of_day(date)
-  end = local.start_of_day(date.plus_days(1) else panic("a Date is long before the year 9999"))
+  (start, end) = bounds(local, date)
+  own = readings.filter(reading => start <= reading.at < end)
   hour_count = Size((end - start).seconds() / 3600)
   prove every hour in 0..hour_count {
     identical(
@@ -135,10 +170,10 @@ fn hourly_means(readings: [Reading], local: Zone, date: Date) -> List<Celsius?> 
       readings.filter(reading => is_in_hour(reading.at, local, date, hour, hour_count)),
     )
   } by {
-    same_hour(readings, local, date, hour, hour_count)
+    same_hour(readings, local, date, start, end, hour, hour_count)
   }
 
-  by_hour(own, start, hour_count)
+  by_hour(own, local, start, hour_count)
 }
 
 // Which of its day's hours an instant is in. Where clocks move by half an hour, the last hour also
@@ -147,7 +182,7 @@ fn hour_of(at: Moment, start: Moment, hour_count: Size) -> Int {
   min((at - start).seconds() / 3600, hour_count - 1)
 }
 
-fn by_hour(readings: [Reading], start: Moment, hour_count: Size) -> List<Celsius?> {
+fn by_hour(readings: [Reading], local: Zone, start: Moment, hour_count: Size) -> List<Mean?> {
   claim result.size == hour_count
   claim every hour in 0..hour_count {
     (result[hour] is not none)
@@ -158,39 +193,122 @@ fn by_hour(readings: [Reading], start: Moment, hour_count: Size) -> List<Celsius
     is_mean(
       result[hour],
       readings.filter(reading => hour_of(reading.at, start, hour_count) == hour),
+      local,
     )
   }
 
   List.filled_by(hour_count, hour => {
-    mean(readings.filter(reading => hour_of(reading.at, start, hour_count) == hour))
+    mean(readings.filter(reading => hour_of(reading.at, start, hour_count) == hour), local)
   })
 }
 
 // This rounds down, so that it's below a frost threshold exactly when the true mean is.
-fn mean(readings: [Reading]) -> Celsius? {
+fn mean(readings: [Reading], local: Zone) -> Mean? {
   claim (result is none) == readings.is_empty()
-  claim is_mean(result, readings)
+  claim is_mean(result, readings, local)
 
-  if readings.is_empty() { return none }
-  Celsius.units(readings.sum(reading => reading.temperature.units).floor_div(readings.size))
+  date = local.to_local((try readings.first()).at).date
+  total = readings.sum(reading => reading.temperature.units)
+  Mean {
+    temperature: Celsius.units(total.floor_div(readings.size)),
+    date: if readings.all(reading => local.to_local(reading.at).date == date) {
+      date
+    } else {
+      none
+    },
+  }
 }
 
-proof fn same_hour(readings: [Reading], local: Zone, date: Date, hour: Int, hour_count: Size) {
+proof fn same_hour(
+  readings: [Reading],
+  local: Zone,
+  date: Date,
+  start: Moment,
+  end: Moment,
+  hour: Int,
+  hour_count: Size,
+) {
   require 0 <= hour < hour_count
+  require start == local.start_of_day(date),
+    date.plus_days(1) is some(next) and end == local.start_of_day(next)
 
   claim identical(
     readings
-      .filter(reading => local.to_local(reading.at).date == date)
-      .filter(reading => hour_of(reading.at, local.start_of_day(date), hour_count) == hour),
+      .filter(reading => start <= reading.at < end)
+      .filter(reading => hour_of(reading.at, start, hour_count) == hour),
     readings.filter(reading => is_in_hour(reading.at, local, date, hour, hour_count)),
   )
 
   if readings.last() is some(last) {
     prove is_in_hour(last.at, local, date, hour, hour_count)
-      == (local.to_local(last.at).date == date
-        and hour_of(last.at, local.start_of_day(date), hour_count) == hour)
-    same_hour(readings[..readings.size - 1], local, date, hour, hour_count)
+      == (start <= last.at < end and hour_of(last.at, start, hour_count) == hour)
+    same_hour(readings[..readings.size - 1], local, date, start, end, hour, hour_count)
   }
+}
+
+proof fn one_date_all_day(readings: [Reading], local: Zone, date: Date) {
+  spec means = hourly_means(readings, local, date)
+
+  claim readings.any(
+    reading => is_in_day(reading.at, local, date) and local.to_local(reading.at).date != date
+  ) or every at in 0..means.size { not hours.changes_date(means, at) }
+
+  if readings.any(
+    reading => is_in_day(reading.at, local, date) and local.to_local(reading.at).date != date
+  ) {
+    return
+  }
+
+  prove every hour in 0..means.size { means[hour] is none or means[hour]?.date == date } by {
+    own = readings.filter(reading => is_in_hour(reading.at, local, date, hour, means.size))
+    prove every reading in own { local.to_local(reading.at).date == date }
+    prove is_mean(means[hour], own, local)
+    prove own.is_empty() or local.to_local(own[0].at).date == date
+  }
+}
+
+proof fn hour_has_its_mean(readings: [Reading], local: Zone, date: Date, hour: Size) {
+  spec day = timed_hours(readings, local, date)
+  spec means = hourly_means(readings, local, date)
+
+  require hour < day.size
+
+  claim means.size == day.size
+  claim (means[hour] is none) == day[hour].readings.is_empty()
+  claim if means[hour] is some(mean) { is_only_date(mean.date, day[hour].readings, local) }
+
+  own = readings.filter(reading => is_in_hour(reading.at, local, date, hour, means.size))
+  prove is_mean(means[hour], own, local)
+  prove every reading: Reading { own.has(reading) == day[hour].readings.has(reading) }
+  prove own.is_empty() or day[hour].readings.has(own[0])
+  prove day[hour].readings.is_empty() or own.has(day[hour].readings[0])
+  if means[hour] is some(mean) {
+    same_readings_same_date(mean.date, own, day[hour].readings, local)
+  }
+}
+
+proof fn same_readings_same_date(shown: time.Date?, a: [Reading], b: [Reading], local: Zone) {
+  require is_only_date(shown, a, local), every reading: Reading { a.has(reading) == b.has(reading) }
+
+  claim is_only_date(shown, b, local)
+
+  prove every reading in a { b.has(reading) }
+  prove every reading in b { a.has(reading) }
+}
+
+proof fn same_only_date(
+  a: time.Date?,
+  b: time.Date?,
+  earlier: [Reading],
+  later: [Reading],
+  local: Zone,
+) {
+  require not earlier.is_empty(), not later.is_empty()
+  require is_only_date(a, earlier, local), is_only_date(b, later, local)
+
+  claim show_one_date(earlier, later, local) == (a is not none and a == b)
+
+  prove earlier.has(earlier[0]) and later.has(later[0])
 }
 
 // No reading from another day can change anything about this one, so no estimate draws on two days.
@@ -201,11 +319,53 @@ pub proof fn other_days_are_ignored(
   date: Date,
   thresholds: Thresholds,
 ) {
-  require a.filter(reading => local.to_local(reading.at).date == date)
-    == b.filter(reading => local.to_local(reading.at).date == date)
+  require a.filter(reading => is_in_day(reading.at, local, date))
+    == b.filter(reading => is_in_day(reading.at, local, date))
 
   claim work_out(a, local, date, thresholds) == work_out(b, local, date, thresholds)
   claim timed_hours(a, local, date) == timed_hours(b, local, date)
+
+  (start, end) = bounds(local, date)
+  prove a.filter(reading => start <= reading.at < end)
+    == a.filter(reading => is_in_day(reading.at, local, date))
+  prove b.filter(reading => start <= reading.at < end)
+    == b.filter(reading => is_in_day(reading.at, local, date))
+}
+
+// No estimate draws on readings whose clock showed different dates.
+pub proof fn estimates_draw_on_one_date(
+  readings: [Reading],
+  local: Zone,
+  date: Date,
+  left: Size,
+  at: Size,
+  right: Size,
+) {
+  spec day = timed_hours(readings, local, date)
+
+  require left < at < right < day.size
+  require not day[left].readings.is_empty(), not day[right].readings.is_empty()
+  require every hour in left + 1..right { day[hour].readings.is_empty() }
+
+  claim (day[at].hour is :estimated(_))
+    == show_one_date(day[left].readings, day[right].readings, local)
+
+  means = hourly_means(readings, local, date)
+  prove every hour in left + 1..right { means[hour] is none } by {
+    hour_has_its_mean(readings, local, date, hour)
+  }
+
+  hour_has_its_mean(readings, local, date, left)
+  hour_has_its_mean(readings, local, date, right)
+  same_only_date(
+    means[left]?.date,
+    means[right]?.date,
+    day[left].readings,
+    day[right].readings,
+    local,
+  )
+  prove day[at].hour == hours.fill_gaps(means)[at]
+  hours.neighbors_decide(means, left, at, right)
 }
 
 // The same readings give the same day, whatever their order.
@@ -224,12 +384,12 @@ pub proof fn order_is_ignored(
   prove every hour in 0..from_a.size { from_a[hour] == from_b[hour] } by {
     in_a = a.filter(reading => is_in_hour(reading.at, local, date, hour, from_a.size))
     in_b = b.filter(reading => is_in_hour(reading.at, local, date, hour, from_b.size))
-    one_mean(from_a[hour], from_b[hour], in_a, in_b)
+    one_mean(from_a[hour], from_b[hour], in_a, in_b, local)
   }
 }
 
-proof fn one_mean(of_a: Celsius?, of_b: Celsius?, a: [Reading], b: [Reading]) {
-  require is_permutation(a, b), is_mean(of_a, a), is_mean(of_b, b)
+proof fn one_mean(of_a: Mean?, of_b: Mean?, a: [Reading], b: [Reading], local: Zone) {
+  require is_permutation(a, b), is_mean(of_a, a, local), is_mean(of_b, b, local)
 
   claim of_a == of_b
 }
@@ -262,7 +422,7 @@ pub proof fn late_readings_only_narrow(
   } by {
     in_before = before.filter(reading => is_in_hour(reading.at, local, date, hour, was.size))
     in_after = after.filter(reading => is_in_hour(reading.at, local, date, hour, now.size))
-    one_mean(was[hour], now[hour], in_before, in_after)
+    one_mean(was[hour], now[hour], in_before, in_after, local)
   }
 
   hours.known_hours_stay(was, now)

@@ -57,11 +57,25 @@ test "a day of frost has as many frost hours as its clocks give it" {
   }
 }
 
-test "where clocks went back across midnight, the repeated hour stays with its own date" {
+test "where clocks went back across midnight, the repeated hour is part of the new day" {
   // At 00:01 on the 7th, St. John's went back to 23:01 on the 6th.
   repeated = [Reading { at: at("2010-11-06T23:30:00-03:30"), temperature: -5 }]
-  expect day_in("America/St_Johns", "2010-11-06", repeated).frost_hours == 1
-  expect day_in("America/St_Johns", "2010-11-07", repeated).known_frost_hours() is none
+  expect day_in("America/St_Johns", "2010-11-06", repeated).known_frost_hours() is none
+  expect day_in("America/St_Johns", "2010-11-07", repeated).frost_hours == 1
+}
+
+test "a gap is filled only if the clock showed one date for all its neighbors' readings" {
+  // The first two are in the day's first hour, and the gap is its next two.
+  (seventh, sixth) = ("2010-11-07T00:00:30-02:30", "2010-11-06T23:30:00-03:30")
+  rest = hourly("2010-11-07T02:00:00-03:30", 22, -1)
+  for (first_hour, missing) in [
+    (hourly(seventh, 1, -1), 0),
+    (hourly(sixth, 1, -1), 2),
+    (hourly(seventh, 1, -1) + hourly(sixth, 1, -1), 2),
+  ] {
+    totals = day_in("America/St_Johns", "2010-11-07", first_hour + rest)
+    expect totals.missing_hours == missing and totals.estimated_hours == 2 - missing
+  }
 }
 
 test "an hour with several readings has their mean" {

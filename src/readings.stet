@@ -5,6 +5,7 @@ import zone { Zone }
 import server/private_rows { Private }
 import ./access { Viewer }
 import ./conflicts { Conflicts, is_counted }
+import ./days
 import ./state { DayOfReadings, DayKey, State, is_newer }
 import ./weather { Date, DateRange, Period, Reading }
 
@@ -348,12 +349,19 @@ pub fn Nearby.all(self) -> List<Reading> { @by_date.values().flat_map(day => day
 
 // No zone is a whole day away from UTC, so a local day is within the UTC dates on each side of it.
 pub proof fn three_dates_suffice(at: Moment, local: Zone, date: Date) {
-  require local.to_local(at).date == date, Date.of(time.date(at)) is not none
+  require days.is_in_day(at, local, date), Date.of(time.date(at)) is not none
   require local.offset_at(at).seconds.abs() <= 24 * 3600
+  require local.offset_at(local.start_of_day(date)).seconds.abs() <= 24 * 3600
 
   claim time.date(at) == shifted(date, -1)
     or time.date(at) == date
     or time.date(at) == shifted(date, 1)
+
+  start = local.start_of_day(date)
+  prove local.to_local(at).date.day_number() <= date.day_number()
+  prove time.date(at).day_number() <= date.day_number() + 1
+  prove time.date(start).day_number() >= date.day_number() - 1
+  prove time.date(at).day_number() >= date.day_number() - 1
 }
 
 fn shifted(date: Date, days: Int) -> time.Date {
