@@ -240,12 +240,11 @@ proof fn same_hour(
   )
 
   if readings.last() is some(last) {
-    prove is_in_hour(last.at, local, date, hour, hour_count)
-      == (start <= last.at < end and hour_of(last.at, start, hour_count) == hour)
     same_hour(readings[..readings.size - 1], local, date, start, end, hour, hour_count)
   }
 }
 
+// Where the clock showed the day's own date for all its readings, no gap has a change of date.
 proof fn one_date_all_day(readings: [Reading], local: Zone, date: Date) {
   spec means = hourly_means(readings, local, date)
 
@@ -262,53 +261,8 @@ proof fn one_date_all_day(readings: [Reading], local: Zone, date: Date) {
   prove every hour in 0..means.size { means[hour] is none or means[hour]?.date == date } by {
     own = readings.filter(reading => is_in_hour(reading.at, local, date, hour, means.size))
     prove every reading in own { local.to_local(reading.at).date == date }
-    prove is_mean(means[hour], own, local)
     prove own.is_empty() or local.to_local(own[0].at).date == date
   }
-}
-
-proof fn hour_has_its_mean(readings: [Reading], local: Zone, date: Date, hour: Size) {
-  spec day = timed_hours(readings, local, date)
-  spec means = hourly_means(readings, local, date)
-
-  require hour < day.size
-
-  claim means.size == day.size
-  claim (means[hour] is none) == day[hour].readings.is_empty()
-  claim if means[hour] is some(mean) { is_only_date(mean.date, day[hour].readings, local) }
-
-  own = readings.filter(reading => is_in_hour(reading.at, local, date, hour, means.size))
-  prove is_mean(means[hour], own, local)
-  prove every reading: Reading { own.has(reading) == day[hour].readings.has(reading) }
-  prove own.is_empty() or day[hour].readings.has(own[0])
-  prove day[hour].readings.is_empty() or own.has(day[hour].readings[0])
-  if means[hour] is some(mean) {
-    same_readings_same_date(mean.date, own, day[hour].readings, local)
-  }
-}
-
-proof fn same_readings_same_date(shown: time.Date?, a: [Reading], b: [Reading], local: Zone) {
-  require is_only_date(shown, a, local), every reading: Reading { a.has(reading) == b.has(reading) }
-
-  claim is_only_date(shown, b, local)
-
-  prove every reading in a { b.has(reading) }
-  prove every reading in b { a.has(reading) }
-}
-
-proof fn same_only_date(
-  a: time.Date?,
-  b: time.Date?,
-  earlier: [Reading],
-  later: [Reading],
-  local: Zone,
-) {
-  require not earlier.is_empty(), not later.is_empty()
-  require is_only_date(a, earlier, local), is_only_date(b, later, local)
-
-  claim show_one_date(earlier, later, local) == (a is not none and a == b)
-
-  prove earlier.has(earlier[0]) and later.has(later[0])
 }
 
 // No reading from another day can change anything about this one, so no estimate draws on two days.
@@ -332,7 +286,8 @@ pub proof fn other_days_are_ignored(
     == b.filter(reading => is_in_day(reading.at, local, date))
 }
 
-// No estimate draws on readings whose clock showed different dates.
+// No estimate draws on readings whose clock showed different dates, and any other gap between two
+// measured hours is filled.
 pub proof fn estimates_draw_on_one_date(
   readings: [Reading],
   local: Zone,
@@ -364,8 +319,47 @@ pub proof fn estimates_draw_on_one_date(
     day[right].readings,
     local,
   )
-  prove day[at].hour == hours.fill_gaps(means)[at]
   hours.neighbors_decide(means, left, at, right)
+}
+
+// The mean that a gap is filled from has the date of the readings that its hour lists.
+proof fn hour_has_its_mean(readings: [Reading], local: Zone, date: Date, hour: Size) {
+  spec day = timed_hours(readings, local, date)
+  spec means = hourly_means(readings, local, date)
+
+  require hour < day.size
+
+  claim means.size == day.size
+  claim (means[hour] is none) == day[hour].readings.is_empty()
+  claim if means[hour] is some(mean) { is_only_date(mean.date, day[hour].readings, local) }
+
+  own = readings.filter(reading => is_in_hour(reading.at, local, date, hour, means.size))
+  prove is_mean(means[hour], own, local)
+  prove every reading: Reading { own.has(reading) == day[hour].readings.has(reading) }
+  prove own.is_empty() or day[hour].readings.has(own[0])
+  prove day[hour].readings.is_empty() or own.has(day[hour].readings[0])
+  if means[hour] is some(mean) {
+    same_readings_same_date(mean.date, own, day[hour].readings, local)
+  }
+}
+
+proof fn same_readings_same_date(shown: time.Date?, a: [Reading], b: [Reading], local: Zone) {
+  require is_only_date(shown, a, local), every reading: Reading { a.has(reading) == b.has(reading) }
+
+  claim is_only_date(shown, b, local)
+}
+
+proof fn same_only_date(
+  a: time.Date?,
+  b: time.Date?,
+  earlier: [Reading],
+  later: [Reading],
+  local: Zone,
+) {
+  require not earlier.is_empty(), not later.is_empty()
+  require is_only_date(a, earlier, local), is_only_date(b, later, local)
+
+  claim show_one_date(earlier, later, local) == (a is not none and a == b)
 }
 
 // The same readings give the same day, whatever their order.

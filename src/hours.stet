@@ -102,6 +102,7 @@ pub fn fill_gaps(measured: [Mean?]) -> List<Hour> {
   List.filled_by(measured.size, at => hour_at(measured, at))
 }
 
+// A gap between two measured hours is filled exactly when they show one date.
 pub proof fn neighbors_decide(measured: [Mean?], left: Size, at: Size, right: Size) {
   require left < at < right, are_neighbors(measured, left, right)
 
