@@ -42,7 +42,7 @@ None.
   rounded down to one, and degree days to the nearest.
 - Degree days are the hourly average, so they differ from tables that use (minimum + maximum) / 2.
 - An incomplete day shows its frost hours so far, and no degree days. Its other gaps are filled.
-- Any gap within a day is filled, however long it is.
+- No gap is too long to fill, if its neighbors show one date.
 - Gaps and frost go by whole hours. So silence from 23:01 to 00:58 leaves both days `measured`, and a
   short dip below the threshold may count as no frost.
 - A night with no reading from 23:00 to 23:59, or none from 00:00 to 00:59, is `incomplete`, and that

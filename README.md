@@ -264,7 +264,8 @@ The tests include shuffled uploads, and uploads, removals and backfills that rac
 **Only tested:**
 - Reading files, finding a night's readings and the stored results for `GET /days`, and writing the
   JSON and the sheets.
-- That an accepted file has every line's reading, and that an upload's `Idempotency-Key` is ignored.
+- That each line's reading in an accepted file is taken in, and that an upload's `Idempotency-Key` is
+  ignored.
 - That an estate's open uploads don't get its other requests refused. With 3,000 stalled at once, its
   night of 500 blocks took under 0.1 s.
 - That callers' addresses are told apart behind a proxy, with the command above, and that a caller
