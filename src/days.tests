@@ -1,14 +1,7 @@
 import random
 import tzdata
+import ./samples { at, hourly, usual }
 import ./totals { Range }
-
-const usual = Thresholds { base: 10, cap: 30, frost: 0 }
-
-fn at(timestamp: Str) -> Moment { time.parse(timestamp) else panic("that's a timestamp") }
-
-fn hourly(first: Str, count: Int, temperature: Celsius) -> List<Reading> {
-  List.filled_by(count, hour => Reading { at: at(first) + 1h * hour, temperature })
-}
 
 fn day_in(zone_name: Str, date: Str, readings: [Reading]) -> Totals {
   local = tzdata.load(zone_name) else panic("that's a zone")

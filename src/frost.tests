@@ -1,19 +1,8 @@
 import random
 import time
 import tzdata
+import ./samples { at, hourly, reading, usual }
 import ./weather { Celsius }
-
-const usual = Thresholds { base: 10, cap: 30, frost: 0 }
-
-fn at(timestamp: Str) -> Moment { time.parse(timestamp) else panic("that's a timestamp") }
-
-fn reading(timestamp: Str, temperature: Celsius) -> Reading {
-  Reading { at: at(timestamp), temperature }
-}
-
-fn hourly(first: Str, count: Int, temperature: Celsius) -> List<Reading> {
-  List.filled_by(count, hour => Reading { at: at(first) + 1h * hour, temperature })
-}
 
 fn night_in(zone_name: Str, date: Str, readings: [Reading]) -> Night {
   local = tzdata.load(zone_name) else panic("that's a zone")
@@ -91,9 +80,8 @@ type Temperature = Int where -3 <= it <= 3
 // These count from the midnight that begins the evening's date.
 type Minute = Int where -60 <= it < 52 * 60
 
-// A plain version of one hour in floats, written from the ticket and the rule on midnight. Its day
-// is the hours from `first` until `end`. The clock showed the evening's date again from
-// `repeated.0` until `repeated.1`.
+// A plain version of one hour in floats, written from the README. Its day is the hours from `first`
+// until `end`. The clock showed the evening's date again from `repeated.0` until `repeated.1`.
 fn model(
   readings: [(Minute, Temperature)],
   hour: Int,

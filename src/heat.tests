@@ -1,11 +1,9 @@
 import time
 import server/private_rows { Private }
-import server/saved_state
 import ./hours { Hour }
-import ./state { Block }
+import ./samples { put_block, usual, viewer }
 import ./weather { Thresholds }
 
-const usual = Thresholds { base: 10, cap: 30, frost: 0 }
 const paris = Settings { zone: "Europe/Paris", thresholds: usual }
 
 fn result_of(hours: [Hour], settings: Settings = paris) -> DayResult {
@@ -46,7 +44,7 @@ fn july(day: Int) -> Date { time.Date.of(2026, 7, day) else panic("that's a date
 // North has no result for the 3rd. The rows on each side of its season mustn't count.
 fn four_days() -> List<Day> {
   var state = State {}
-  state.blocks.put(("ann", "north"), Private("ann", Block { settings: paris, revision: 0 }))
+  put_block(edit state, "ann", "north", paris.zone)
   for (estate, block, day, hour) in [
     ("ann", "north", 1, Hour.measured(30)),
     ("ann", "north", 2, Hour.measured(15)),
@@ -59,8 +57,7 @@ fn four_days() -> List<Day> {
     state.results.put((estate, block, july(day)), Private(estate, result_of([hour])))
   }
 
-  ann = access.writer_for(saved_state.fake_tx("ann", Moment.epoch()))
-  season(state, ann, "north", DateRange { from: july(2), to: july(5) })
+  season(state, viewer("ann"), "north", DateRange { from: july(2), to: july(5) })
 }
 
 test "a season has each of its dates once, with running totals" {

@@ -1,6 +1,4 @@
-fn reading(timestamp: Str, temperature: Celsius) -> Reading {
-  Reading { at: time.parse(timestamp) else panic("that's a timestamp"), temperature }
-}
+import ./samples { reading }
 
 test "the two columns are found by name, and the others are ignored" {
   text = "\u{feff}battery, Temperature_C,Time\r\n3.6, -1.5 ,2026-04-01T05:00:00+02:00\r\n"

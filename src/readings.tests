@@ -1,13 +1,6 @@
 import tzdata
-import server/saved_state
-import ./state { Block, Settings }
-import ./weather { Celsius, Instant, Thresholds }
-
-fn viewer(estate: Str) -> Viewer {
-  access.writer_for(saved_state.fake_tx(estate, Moment.epoch()))
-}
-
-fn nth_date(number: Int) -> time.Date { time.date(Moment.epoch() + 24h * number) }
+import ./samples { at, nth_date, put_block, viewer }
+import ./weather { Celsius, Instant }
 
 // The names are each other's prefixes, and the days cross the start of 1970, a year or a month.
 test "the readings near some dates are all of that block's, and no other's" (
@@ -43,20 +36,15 @@ test "the readings near some dates are all of that block's, and no other's" (
 
 // `three_dates_suffice` relies on this, and the type of a zone doesn't promise it.
 test "no zone is ever a whole day away from UTC" {
-  end = time.parse("2100-01-02T00:00:00Z") else panic("that's a timestamp")
+  end = at("2100-01-02T00:00:00Z")
   for name in tzdata.names() {
     local = tzdata.load(name) else panic("it's listed")
-    var at = Moment.epoch()
-    while at < end {
-      expect local.offset_at(at).seconds.abs() < 24 * 3600
-      at = local.next_change(at) else break
+    var change = Moment.epoch()
+    while change < end {
+      expect local.offset_at(change).seconds.abs() < 24 * 3600
+      change = local.next_change(change) else break
     }
   }
-}
-
-fn add_block(edit state: State, name: Str) {
-  settings = Settings { zone: "UTC", thresholds: Thresholds { base: 10, cap: 30, frost: 0 } }
-  state.blocks.put(("ann", name), Private("ann", Block { settings, revision: 0 }))
 }
 
 // One a minute, from the start of a day.
@@ -68,7 +56,7 @@ fn minutes(day: Int, count: Int) -> List<Reading> {
 // Every estate's writes wait for `save`, which goes through the whole of each day that it adds to.
 test "a small batch can't make every estate wait while years of full days are rewritten" {
   var state = State {}, batch = Batch()
-  add_block(edit state, "north")
+  put_block(edit state, "ann", "north")
   for day in 0..1_001 {
     full = Private<DayOfReadings>("ann", minutes(day, 1_440))
     state.readings.put(("ann", "north", nth_date(day)), full)
@@ -82,7 +70,7 @@ test "a batch may fill two days of each of 500 blocks, and may then be sent agai
   var state = State {}, batch = Batch()
   for number in 0..500 {
     name = "block-{number}"
-    add_block(edit state, name)
+    put_block(edit state, "ann", name)
     for day in 0..2 {
       nearly_full = Private<DayOfReadings>("ann", minutes(day, 1_440)[1..])
       state.readings.put(("ann", name, nth_date(day)), nearly_full)
@@ -109,7 +97,7 @@ fn at_tick(tick: Tick) -> Instant {
 // North gets readings at these ticks, and west at all of them.
 fn state_with(ticks: [Tick]) -> State {
   var state = State {}, batch = Batch()
-  for name in ["north", "west"] { add_block(edit state, name) }
+  for name in ["north", "west"] { put_block(edit state, "ann", name) }
   for tick in ticks {
     add_to_batch(edit batch, "north", [Reading { at: at_tick(tick), temperature: 5 }])
   }

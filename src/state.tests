@@ -1,7 +1,8 @@
 // These tests break each rule in `State.rules` on purpose. The routes never do, so nothing else
 // would notice if a rule were weakened or removed.
+import ./samples { nth_date, put_block, usual }
 
-const settings = Settings { zone: "UTC", thresholds: Thresholds { base: 10, cap: 30, frost: 0 } }
+const settings = Settings { zone: "UTC", thresholds: usual }
 
 const not_own = "an estate can change only its own rows"
 const block_not_noted = "a change to a block raises its revision"
@@ -11,19 +12,13 @@ const readings_not_noted = "a change to readings raises their block's revision"
 // from a State in which Ann has block 0, with readings for day 9.
 fn refusal(estate: Str, make_edit: fn(edit State)) -> Text {
   var before = State {}
-  add_block(edit before, "ann", 0)
+  put_block(edit before, "ann", "0")
   add_row(edit before, :readings, "ann", 9)
   var after = copy before, tx = saved_state.fake_tx(estate, Moment.epoch())
   make_edit(edit after)
   saved_state.run_rules(before, after, edit tx)
   (tx.broken_rule else return "").text()
 }
-
-fn add_block(edit state: State, estate: Str, number: Int, revision: Int = 0) {
-  state.blocks.put((estate, "{number}"), Private(estate, Block { settings, revision }))
-}
-
-fn nth_date(number: Int) -> time.Date { time.date(Moment.epoch() + 24h * number) }
 
 type DiskTable = readings | results | backfills
 
@@ -46,7 +41,7 @@ test "an estate can change only its own readings, results and backfills" {
   kind = each(DiskTable.all)
   expect refusal("ann", state => {
     add_row(edit state, kind, "ann", 0)
-    add_block(edit state, "ann", 0, revision: 1)
+    put_block(edit state, "ann", "0", revision: 1)
   }) == ""
 
   expect refusal("bo", state => add_row(edit state, kind, "ann", 0)) == not_own
@@ -55,7 +50,7 @@ test "an estate can change only its own readings, results and backfills" {
 test "an estate can change only its own blocks" {
   expect refusal("ann", state => state.blocks.remove(("ann", "0"))) == ""
   expect refusal("bo", state => state.blocks.remove(("ann", "0"))) == not_own
-  expect refusal("bo", state => add_block(edit state, "ann", 1)) == not_own
+  expect refusal("bo", state => put_block(edit state, "ann", "1")) == not_own
 
   anns = Private("ann", Block { settings, revision: 0 })
   expect refusal("bo", state => state.blocks.insert(("bo", "1"), anns)) == not_own
@@ -70,7 +65,7 @@ test "new settings need a higher revision" {
 test "a block can't be removed by itself" {
   expect refusal("ann", state => {
     state.blocks.remove(("ann", "0"))
-    add_block(edit state, "ann", 1)
+    put_block(edit state, "ann", "1")
   }) == block_not_noted
 }
 
@@ -78,7 +73,7 @@ type ReadingsEdit = add | correct | remove
 
 test "a change to readings needs a higher revision of the same block" {
   change = each(ReadingsEdit.all)
-  (raised_block, expected) = each((0, ""), (1, readings_not_noted))
+  (raised_block, expected) = each(("0", ""), ("1", readings_not_noted))
   key: DayKey = ("ann", "0", nth_date(9))
   reading = Reading { at: nth_date(9).start_of_day(), temperature: 4 }
   expect refusal("ann", state => {
@@ -88,7 +83,7 @@ test "a change to readings needs a higher revision of the same block" {
       :remove => state.readings.remove(key)
     }
 
-    add_block(edit state, "ann", raised_block, revision: 1)
+    put_block(edit state, "ann", raised_block, revision: 1)
   }) == expected
 }
 
@@ -97,8 +92,8 @@ test "readings can't be added without their block" {
 }
 
 test "an estate has at most 500 blocks" {
-  expect refusal("ann", state => for i in 1..500 { add_block(edit state, "ann", i) }) == ""
-  expect refusal("ann", state => for i in 1..501 { add_block(edit state, "ann", i) })
+  expect refusal("ann", state => for i in 1..500 { put_block(edit state, "ann", "{i}") }) == ""
+  expect refusal("ann", state => for i in 1..501 { put_block(edit state, "ann", "{i}") })
     == "An estate can have at most 500 blocks."
 }
 
@@ -123,7 +118,7 @@ test "an estate can fill its quota but not pass it, whatever other estates have"
 
   var state = State {}
   for estate in ["ann", "anna"] {
-    for number in 0..2 { add_block(edit state, estate, number) }
+    for number in 0..2 { put_block(edit state, estate, "{number}") }
     for number in 0..limit { add_row(edit state, kind, estate, number) }
     for number in 0..9 { add_row(edit state, :results, estate, number) }
   }
@@ -144,7 +139,7 @@ test "days of readings are counted over all of an estate's blocks" {
 test "a removed estate's rows are deleted, and nobody else's are" {
   var state = State {}, tx = saved_state.fake_tx("ann", Moment.epoch())
   for estate in ["ann", "bo"] {
-    add_block(edit state, estate, 0)
+    put_block(edit state, estate, "0")
     SliceJobs {}.add(edit tx, estate, NextSlice { estate, backfill: "0" })
     for kind in DiskTable.all {
       for number in 0..1_200 { add_row(edit state, kind, estate, number) }

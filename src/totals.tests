@@ -1,4 +1,4 @@
-const usual = Thresholds { base: 10, cap: 30, frost: 0 }
+import ./samples { usual }
 
 test "each hour adds its warmth above the base, up to the cap" {
   totals = add_up([:measured(4), :measured(16), :measured(30), :measured(41)], usual)
