@@ -1,9 +1,9 @@
 // Helpers for the tests that run the real server on a simulated network, disk and clock.
 import json
 import multipart
-import time
 import server/scenarios { Reply, TestClient, anonymous, as_user, becomes_true }
 import ./main
+import ./samples { at }
 
 pub fn with_server(scenario: fn()) { scenarios.run(main.main, scenario) }
 
@@ -20,9 +20,29 @@ pub fn add_block(estate: TestClient, name: Str, zone: Str = "UTC") {
   expect estate.put("/blocks/{name}", "\{\"zone\":\"{zone}\"}").status() == 200
 }
 
+pub fn estate_with_blocks(name: Str, blocks: [Text], zone: Str = "UTC") -> TestClient {
+  estate = sign_up(name)
+  for block in blocks { add_block(estate, block, zone) }
+  estate
+}
+
+// Signs up an estate that has each of these files' blocks, and has uploaded the files.
+pub fn estate_with_files(
+  name: Str,
+  files: [(Text, Text)],
+  zone: Str = "Europe/Paris",
+) -> TestClient {
+  estate = estate_with_blocks(name, files.map(((block, _)) => block), zone)
+  expect upload(estate, files).status() == 200
+  estate
+}
+
+// A logger's file with these rows, of which the last has no line ending.
+pub fn file_of(rows: [Text]) -> Text { "time,temperature_c\n" + rows.join("\n") }
+
 // A logger's file, with a row for each hour from `first`. It leaves out the hours that are none.
 pub fn logger_file(first: Str, temperatures: [Int?]) -> Text {
-  start = time.parse(first) else panic("that's a timestamp")
+  start = at(first)
   var text = "time,temperature_c\n"
   for hour, temperature in temperatures {
     if temperature is some(degrees) { text.add("{start + 1h * hour},{degrees}\n") }

@@ -1,9 +1,10 @@
 import tasks
 import server/scenarios { TestClient, anonymous, set_disk_fault }
 import ./clients {
-  add_block, ask_for_backfill, backfill, logger_file, remove_readings, sign_up, steady, upload,
-  with_server,
+  add_block, ask_for_backfill, backfill, estate_with_files, logger_file, remove_readings, sign_up,
+  steady, upload, with_server,
 }
+import ./samples { at }
 
 const evening = "2026-04-09T18:00:00+02:00"
 const both_days = "from=2026-04-09&to=2026-04-10"
@@ -12,21 +13,14 @@ fn send(estate: TestClient, block: Str, file: Str) {
   expect upload(estate, [(block, file)]).status() == 200
 }
 
-fn estate_with(block: Str, file: Str, zone_name: Str = "Europe/Paris") -> TestClient {
-  ann = sign_up("ann")
-  add_block(ann, block, zone_name)
-  send(ann, block, file)
-  ann
-}
-
 fn estate_with_north() -> TestClient {
-  first = time.parse(evening) else panic("that's a timestamp")
+  first = at(evening)
   var file = "time,temperature_c\n2026-04-09T17:59:00+02:00,-9\n2026-04-10T09:00:00+02:00,-9\n"
   for hour, degrees in "6 5 4 2 1 -0.5 -1 -1.5 -2 -2.5 -3 -3 -1 0 3".words().list() {
     file.add("{first + 1h * hour},{degrees}\n")
   }
 
-  estate_with("north", file)
+  estate_with_files("ann", [("north", file)])
 }
 
 // The first block's status, its hours of each kind, and its lowest reading.
@@ -84,7 +78,7 @@ test "looking at a night stores nothing, so it works on a full disk" with scenar
 
 // A night at 1, but for -3 from 01:00 to 06:00. Its notes are at 00:00 and at 06:00.
 fn noted_night(at_midnight: Str, at_six: Str) -> Text {
-  first = time.parse(evening) else panic("that's a timestamp")
+  first = at(evening)
   var file = "time,temperature_c,note\n"
   for hour in 0..15 {
     note = if hour == 6 { at_midnight } else if hour == 12 { at_six } else { "" }
@@ -146,7 +140,8 @@ test "a logger that always sends one idempotency key has all its readings stored
 
 test "a short dip is the lowest, though it makes no frost hour" with scenarios {
   with_server(() => {
-    ann = estate_with("east", logger_file(evening, steady(15, 2)) + "2026-04-10T05:20:00+02:00,-1")
+    file = logger_file(evening, steady(15, 2)) + "2026-04-10T05:20:00+02:00,-1"
+    ann = estate_with_files("ann", [("east", file)])
     expect summary(ann) == "measured 15 0 0 0 -1.00 2026-04-10T05:20:00+02:00"
   })
 }
@@ -154,7 +149,9 @@ test "a short dip is the lowest, though it makes no frost hour" with scenarios {
 test "a gap is filled from the afternoon, and is missing if nothing follows it" with scenarios {
   with_server(() => {
     temperatures = steady(1, 5) + steady(3, none) + steady(11, -3)
-    ann = estate_with("west", logger_file("2026-04-09T16:00:00+02:00", temperatures))
+    ann = estate_with_files("ann", [
+      ("west", logger_file("2026-04-09T16:00:00+02:00", temperatures)),
+    ])
     expect summary(ann) == "incomplete 15 2 2 12 -3.00 2026-04-09T20:00:00+02:00"
   })
 }
@@ -162,14 +159,16 @@ test "a gap is filled from the afternoon, and is missing if nothing follows it" 
 test "a gap that spans midnight isn't filled" with scenarios {
   with_server(() => {
     temperatures = steady(5, -2) + steady(2, none) + steady(8, -2)
-    ann = estate_with("north", logger_file(evening, temperatures))
+    ann = estate_with_files("ann", [("north", logger_file(evening, temperatures))])
     expect summary(ann) == "incomplete 15 0 2 13 -2.00 {evening}"
   })
 }
 
 test "a night has 14 or 16 hours when the clocks change" with scenarios {
   with_server(() => {
-    ann = estate_with("hill", logger_file("2026-03-28T00:00:00+01:00", steady(47, -1)))
+    ann = estate_with_files("ann", [
+      ("hill", logger_file("2026-03-28T00:00:00+01:00", steady(47, -1))),
+    ])
     send(ann, "hill", logger_file("2026-10-24T00:00:00+02:00", steady(49, -1)))
     send(ann, "hill", logger_file("2026-10-25T01:30:00Z", [-5]))
     expect summary(ann, "2026-03-29") == "measured 14 0 0 14 -1.00 2026-03-28T18:00:00+01:00"
@@ -194,7 +193,7 @@ test "where clocks went back across midnight, the repeated stretch is part of th
   with_server(() => {
     // At 00:01 on the 7th, St. John's went back to 23:01 on the 6th.
     file = logger_file("2010-11-06T00:00:00Z", steady(27, 3) + steady(1, -2) + steady(44, 3))
-    ann = estate_with("north", file, "America/St_Johns")
+    ann = estate_with_files("ann", [("north", file)], "America/St_Johns")
     expect backfilled(ann, "2010-11-06", "2010-11-07")
       == ["measured 24 0 0 0 0.00", "measured 25 0 0 1 0.00"]
     expect summary(ann, "2010-11-07") == "measured 16 0 0 1 -2.00 2010-11-06T23:30:00-03:30"
@@ -212,7 +211,7 @@ test "a reading from a repeated hour counts in that hour, and in no other" with 
   with_server(() => {
     // At 02:00 on the 5th, Casey went back to 23:00 on the 4th.
     file = logger_file("2010-03-03T00:00:00Z", steady(39, -3) + steady(1, 5) + steady(56, -3))
-    ann = estate_with("north", file, "Antarctica/Casey")
+    ann = estate_with_files("ann", [("north", file)], "Antarctica/Casey")
     expect backfilled(ann, "2010-03-04", "2010-03-05")
       == ["measured 24 0 0 24 0.00", "measured 27 0 0 26 0.00"]
     expect summary(ann, "2010-03-05") == "measured 18 0 0 17 -3.00 2010-03-04T18:00:00+11:00"
@@ -223,7 +222,8 @@ test "a neighbor is found at either end of its day, in the furthest zones" with 
   with_server(() => {
     (zone_name, offset) = each(("Pacific/Kiritimati", "+14:00"), ("Etc/GMT+12", "-12:00"))
     day = steady(1, -1) + steady(22, none) + steady(1, -1)
-    ann = estate_with("north", logger_file("2026-04-09T00:00:00{offset}", day + day), zone_name)
+    file = logger_file("2026-04-09T00:00:00{offset}", day + day)
+    ann = estate_with_files("ann", [("north", file)], zone_name)
     expect summary(ann) == "estimated 15 13 0 15 -1.00 2026-04-09T23:00:00{offset}"
   })
 }
@@ -236,7 +236,7 @@ test "the lowest reading's time is exact, on the first date and the last" with s
       ("Asia/Kolkata", "2099-12-31", "2099-12-31T00:00:00.25Z", "2099-12-31T05:30:00.25+05:30"),
     )
 
-    ann = estate_with("north", "time,temperature_c\n{sent},-1\n", zone_name)
+    ann = estate_with_files("ann", [("north", "time,temperature_c\n{sent},-1\n")], zone_name)
     expect summary(ann, date) == "incomplete 15 0 14 1 -1.00 {shown}"
     expect remove_readings(ann, "north", shown, shown).int_at("removed") == 1
   })
@@ -280,7 +280,7 @@ test "a night is refused for a bad date, a block that isn't one's own, or no tok
 
 test "a night that races with an upload has all of it or none" with scenarios {
   with_server(() => {
-    ann = estate_with("north", logger_file(evening, steady(15, 2)))
+    ann = estate_with_files("ann", [("north", logger_file(evening, steady(15, 2)))])
     seen = simulate(only: [], () => tasks.map_index(4, i => {
       if i == 0 { send(ann, "north", logger_file(evening, steady(15, -2))) }
       summary(ann)

@@ -2,15 +2,8 @@ import tasks
 import time
 import server/scenarios { TestClient, anonymous, kill, set_disk_fault, start, wait }
 import ./clients {
-  add_block, ask_for_backfill, backfill, logger_file, remove_readings, sign_up, steady, upload,
-  wait_until_done, with_server,
-}
-
-fn estate_with(name: Str, files: [(Text, Text)]) -> TestClient {
-  estate = sign_up(name)
-  for (block, _) in files { add_block(estate, block, "Europe/Paris") }
-  expect upload(estate, files).status() == 200
-  estate
+  ask_for_backfill, backfill, estate_with_files, logger_file, remove_readings, sign_up, steady,
+  upload, wait_until_done, with_server,
 }
 
 // What's stored for one of north's days.
@@ -29,7 +22,7 @@ fn backfilled(estate: TestClient, date: Str) -> Text {
 
 fn estate_with_broken_sensor() -> TestClient {
   temperatures = steady(10, 20) + steady(4, -40) + steady(10, 20)
-  estate_with("ann", [("north", logger_file("2026-07-10T00:00:00+02:00", temperatures))])
+  estate_with_files("ann", [("north", logger_file("2026-07-10T00:00:00+02:00", temperatures))])
 }
 
 fn remove_broken_hours(estate: TestClient) -> scenarios.Reply {
@@ -54,7 +47,9 @@ test "removed readings leave a gap, which the next backfill fills" with scenario
 test "a removal across midnight outlasts a restart, and its instants can be sent again"
     with scenarios {
   with_server(() => {
-    ann = estate_with("ann", [("north", logger_file("2026-07-11T00:00:00+02:00", steady(48, 20)))])
+    ann = estate_with_files("ann", [
+      ("north", logger_file("2026-07-11T00:00:00+02:00", steady(48, 20))),
+    ])
     (from, to) = ("2026-07-11T23:00:00+02:00", "2026-07-12T01:00:00+02:00")
     expect remove_readings(ann, "north", from, to).int_at("removed") == 3
 
@@ -72,8 +67,8 @@ test "a removal across midnight outlasts a restart, and its instants can be sent
 test "removing one instant leaves the next second, other blocks and other estates" with scenarios {
   with_server(() => {
     file = "time,temperature_c\n2026-08-01T08:00:00+02:00,5\n2026-08-01T08:00:01+02:00,5\n"
-    ann = estate_with("ann", [("north", file), ("west", file)])
-    bo = estate_with("bo", [("north", file)])
+    ann = estate_with_files("ann", [("north", file), ("west", file)])
+    bo = estate_with_files("bo", [("north", file)])
     (first, second) = ("2026-08-01T06:00:00Z", "2026-08-01T06:00:01Z")
     expect remove_readings(ann, "north", first, first).int_at("removed") == 1
 
@@ -86,7 +81,10 @@ test "removing one instant leaves the next second, other blocks and other estate
 test "a bad removal is refused, and removes nothing" with scenarios {
   with_server(() => {
     (from, to) = ("2024-01-01T00:00:00Z", "2025-01-01T00:00:00Z")
-    ann = estate_with("ann", [("north", logger_file(from, [1])), ("north", logger_file(to, [1]))])
+    ann = estate_with_files("ann", [
+      ("north", logger_file(from, [1])),
+      ("north", logger_file(to, [1])),
+    ])
     for (bad_from, bad_to, field) in [
       (from, "2023-12-31T23:59:59Z", "to"),
       (from, "2025-01-01T00:00:01Z", "to"),
@@ -118,7 +116,7 @@ test "a bad removal is refused, and removes nothing" with scenarios {
 test "the first and last instants that can be uploaded can be removed" with scenarios {
   with_server(() => {
     at = each("1970-01-01T00:00:00Z", "2100-01-01T00:59:59.999999+01:00")
-    ann = estate_with("ann", [("north", logger_file(at, [1]))])
+    ann = estate_with_files("ann", [("north", logger_file(at, [1]))])
     expect remove_readings(ann, "north", at, at).int_at("removed") == 1
   })
 }
@@ -165,7 +163,7 @@ test "whatever fails, a removal is done whole or not at all, and one that's answ
   set_time_limit(5m)
   with_server(() => {
     (from, to) = ("2026-07-10T00:00:00Z", "2026-07-12T23:00:00Z")
-    ann = estate_with("ann", [("north", logger_file(from, steady(72, -40)))])
+    ann = estate_with_files("ann", [("north", logger_file(from, steady(72, -40)))])
     first = simulate(() => remove_readings(ann, "north", from, to))
     left = remove_readings(ann, "north", from, to).int_at("removed")
     expect left == 0 or (left == 72 and first.end is not :status(200))
@@ -176,8 +174,8 @@ test "an estate that floods the server with removals doesn't hold up a morning c
     with scenarios {
   with_server(() => {
     start_of_july = "2026-07-01T00:00:00Z"
-    ann = estate_with("ann", [("north", logger_file(start_of_july, steady(120, 5)))])
-    bo = estate_with("bo", [("north", logger_file(start_of_july, [5]))])
+    ann = estate_with_files("ann", [("north", logger_file(start_of_july, steady(120, 5)))])
+    bo = estate_with_files("bo", [("north", logger_file(start_of_july, [5]))])
     first = time.parse(start_of_july) else panic("that's a timestamp")
     set_disk_fault(:slow(100ms))
     (counts, _) = tasks.all(

@@ -2,16 +2,15 @@ import random
 import tasks
 import server/scenarios { TestClient, kill, start }
 import ./clients {
-  add_block, ask_for_backfill, backfill, logger_file, sign_up, steady, upload, wait_until_done,
-  with_server,
+  add_block, ask_for_backfill, backfill, estate_with_files, file_of, logger_file, sign_up, steady,
+  upload, wait_until_done, with_server,
 }
+import ./samples { at }
 
 const four_days = "from=2026-04-01&to=2026-04-04"
 
 // The 1st is whole, the 2nd has a gap at dawn, and a gap spans the midnight that ends the 3rd.
 fn estate_with_readings() -> TestClient {
-  ann = sign_up("ann")
-  add_block(ann, "north", "Europe/Paris")
   temperatures = steady(24, 16)
     + steady(4, -2)
     + steady(3, none)
@@ -20,9 +19,7 @@ fn estate_with_readings() -> TestClient {
     + steady(4, none)
     + steady(3, -1)
     + steady(19, 12)
-  expect upload(ann, [("north", logger_file("2026-04-01T00:00:00+02:00", temperatures))]).status()
-    == 200
-  ann
+  estate_with_files("ann", [("north", logger_file("2026-04-01T00:00:00+02:00", temperatures))])
 }
 
 // Each day's status, degree days and frost hours.
@@ -208,10 +205,10 @@ test "two estates that send the same readings in different orders get identical 
   seed: u64,
 ) with scenarios {
   // The clocks go back on the second day. With a reading at each end of them, days are complete.
-  midnight = time.parse("2026-10-24T00:00:00+02:00") else panic("that's a timestamp")
+  midnight = at("2026-10-24T00:00:00+02:00")
   var by_minute = Map.of_pairs([(0, 3), (23 * 60, -1), (24 * 60, -2), (48 * 60, 19)])
   for (minute, degrees) in scattered { by_minute[minute] = degrees }
-  rows = by_minute.map((minute, degrees) => "{midnight + 1m * minute},{degrees}\n")
+  rows = by_minute.map((minute, degrees) => "{midnight + 1m * minute},{degrees}")
 
   with_server(() => {
     (ann, bo) = (sign_up("ann"), sign_up("bo"))
@@ -237,8 +234,6 @@ test "two estates that send the same readings in different orders get identical 
     expect bo.get("/days.csv?from=2026-10-24&to=2026-10-26").body == sheet
   })
 }
-
-fn file_of(rows: [Text]) -> Text { "time,temperature_c\n" + rows.join("") }
 
 test "of two temperatures for one instant, the one that was sent later is kept" with scenarios {
   with_server(() => {

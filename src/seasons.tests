@@ -1,9 +1,9 @@
 import tasks
-import time
 import server/scenarios { TestClient, anonymous, kill, start }
 import ./clients {
-  add_block, backfill, logger_file, remove_readings, sign_up, steady, upload, with_server,
+  add_block, backfill, file_of, logger_file, remove_readings, sign_up, steady, upload, with_server,
 }
+import ./samples { at }
 
 const five_days = "from=2026-07-01&to=2026-07-05"
 const paths: List<Text> = ["/season", "/season.csv"]
@@ -261,9 +261,9 @@ type Temperature = Int where -90 <= it <= 70
 
 // Each date's low, high and running totals, after a backfill with these readings too.
 fn ranges_with(estate: TestClient, readings: [(Minute, Temperature)]) -> List<List<F64>> {
-  midnight = time.parse("2026-10-24T00:00:00+02:00") else panic("that's a timestamp")
-  rows = readings.map(((minute, degrees)) => "{midnight + 1m * minute},{degrees}\n")
-  expect upload(estate, [("north", "time,temperature_c\n" + rows.join(""))]).status() == 200
+  midnight = at("2026-10-24T00:00:00+02:00")
+  rows = readings.map(((minute, degrees)) => "{midnight + 1m * minute},{degrees}")
+  expect upload(estate, [("north", file_of(rows))]).status() == 200
   backfill(estate, ["north"], "2026-10-24", "2026-10-26")
   estate.get("/season.csv?from=2026-10-24&to=2026-10-26").body
     .lines()[1..]
