@@ -80,3 +80,28 @@ pub fn remove_readings(estate: TestClient, block: Str, from: Str, to: Str) -> Re
   body = json.object().put("block", block).put("from", from).put("to", to).finish()
   estate.call("DELETE", "/readings", body)
 }
+
+// These fields of the object at `path` in a reply, without quotes and with spaces between them.
+pub fn fields(reply: Reply, path: Str, names: [Text]) -> Text {
+  names.map(name => reply.json_at("{path}.{name}")).join(" ").replace("\"", "")
+}
+
+// The same, for each item of the list at `path`.
+pub fn fields_of_each(reply: Reply, path: Str, names: [Text]) -> List<Text> {
+  List.filled_by(reply.int_at("{path}.size"), i => fields(reply, "{path}.{i}", names))
+}
+
+// The first block's status for a night, its hours of each kind, and its lowest reading.
+pub fn night_summary(estate: TestClient, date: Str = "2026-04-10") -> Text {
+  fields(estate.get("/night?date={date}"), "nights.0", [
+    "status", "hours", "estimated_hours", "missing_hours", "frost_hours", "lowest_c", "lowest_at",
+  ])
+}
+
+// Backfills north, and returns each day's status, its hours of each kind, and its degree days.
+pub fn backfilled_days(estate: TestClient, from: Str, to: Str) -> List<Text> {
+  backfill(estate, ["north"], from, to)
+  fields_of_each(estate.get("/days?from={from}&to={to}"), "days", [
+    "status", "hours", "estimated_hours", "missing_hours", "frost_hours", "degree_days",
+  ])
+}

@@ -1,8 +1,8 @@
 import tasks
 import server/scenarios { TestClient, anonymous, set_disk_fault }
 import ./clients {
-  add_block, ask_for_backfill, backfill, estate_with_files, logger_file, remove_readings, sign_up,
-  steady, upload, with_server,
+  add_block, ask_for_backfill, backfill, backfilled_days, estate_with_files, fields_of_each,
+  logger_file, night_summary, remove_readings, sign_up, steady, upload, with_server,
 }
 import ./samples { at }
 
@@ -21,15 +21,6 @@ fn estate_with_north() -> TestClient {
   }
 
   estate_with_files("ann", [("north", file)])
-}
-
-// The first block's status, its hours of each kind, and its lowest reading.
-fn summary(estate: TestClient, date: Str = "2026-04-10") -> Text {
-  reply = estate.get("/night?date={date}")
-  ["status", "hours", "estimated_hours", "missing_hours", "frost_hours", "lowest_c", "lowest_at"]
-    .map(field => reply.json_at("nights.0.{field}"))
-    .join(" ")
-    .replace("\"", "")
 }
 
 test "a night is shown in one row, with no backfill" with scenarios {
@@ -52,13 +43,13 @@ test "a night has the readings and settings as they are now, and leaves stored r
 
     reply = remove_readings(ann, "north", "2026-04-10T02:00:00+02:00", "2026-04-10T04:00:00+02:00")
     expect reply.int_at("removed") == 3
-    expect summary(ann) == "estimated 15 3 0 8 -3.00 2026-04-10T05:00:00+02:00"
+    expect night_summary(ann) == "estimated 15 3 0 8 -3.00 2026-04-10T05:00:00+02:00"
     expect ann.put("/blocks/north", `{"zone":"Europe/Paris","frost_c":-2}`).status() == 200
-    expect summary(ann) == "estimated 15 3 0 3 -3.00 2026-04-10T05:00:00+02:00"
+    expect night_summary(ann) == "estimated 15 3 0 3 -3.00 2026-04-10T05:00:00+02:00"
 
     // In UTC, the same gap begins at midnight.
     add_block(ann, "north", "UTC")
-    expect summary(ann) == "incomplete 15 0 4 6 -9.00 2026-04-10T07:00:00Z"
+    expect night_summary(ann) == "incomplete 15 0 4 6 -9.00 2026-04-10T07:00:00Z"
     expect ann.get("/days?{both_days}").body == stored
   })
 }
@@ -68,7 +59,7 @@ test "looking at a night stores nothing, so it works on a full disk" with scenar
     ann = estate_with_north()
     blocks = ann.get("/blocks").body
     set_disk_fault(:full)
-    expect summary(ann) == "measured 15 0 0 8 -3.00 2026-04-10T04:00:00+02:00"
+    expect night_summary(ann) == "measured 15 0 0 8 -3.00 2026-04-10T04:00:00+02:00"
     expect ann.put("/blocks/east", `{"zone":"UTC"}`).status() == 507
     set_disk_fault(:ok)
     expect ann.get("/blocks").body == blocks
@@ -105,12 +96,12 @@ test "a cell with a line break refuses the file, so ditto marks can't swallow ro
       expect reply.status() == 400 and reply.text_at("error") == "bad_file"
       expect reply.int_at("file") == 1 and reply.int_at("line") == line
       expect reply.text_at("message").contains("line break")
-      expect summary(ann) == "incomplete 15 0 15 null null null"
+      expect night_summary(ann) == "incomplete 15 0 15 null null null"
     }
 
     quoted = upload(ann, [("north", noted_night(`"fans on, 2"" of snow"`, `""""`))])
     expect quoted.status() == 200 and quoted.int_at("readings") == 15
-    expect summary(ann) == "measured 15 0 0 6 -3.00 2026-04-10T01:00:00+02:00"
+    expect night_summary(ann) == "measured 15 0 0 6 -3.00 2026-04-10T01:00:00+02:00"
   })
 }
 
@@ -127,7 +118,7 @@ test "a logger that always sends one idempotency key has all its readings stored
 
     morning = upload(logger, [("west", logger_file("2026-04-10T00:00:00+02:00", steady(9, -3)))])
     expect morning.status() == 200 and morning.int_at("readings") == 9
-    expect summary(ann) == "measured 15 0 0 9 -3.00 2026-04-10T00:00:00+02:00"
+    expect night_summary(ann) == "measured 15 0 0 9 -3.00 2026-04-10T00:00:00+02:00"
 
     // Other routes still go by the key.
     manager = ann.with_header("idempotency-key", "manager-1")
@@ -142,7 +133,7 @@ test "a short dip is the lowest, though it makes no frost hour" with scenarios {
   with_server(() => {
     file = logger_file(evening, steady(15, 2)) + "2026-04-10T05:20:00+02:00,-1"
     ann = estate_with_files("ann", [("east", file)])
-    expect summary(ann) == "measured 15 0 0 0 -1.00 2026-04-10T05:20:00+02:00"
+    expect night_summary(ann) == "measured 15 0 0 0 -1.00 2026-04-10T05:20:00+02:00"
   })
 }
 
@@ -152,7 +143,7 @@ test "a gap is filled from the afternoon, and is missing if nothing follows it" 
     ann = estate_with_files("ann", [
       ("west", logger_file("2026-04-09T16:00:00+02:00", temperatures)),
     ])
-    expect summary(ann) == "incomplete 15 2 2 12 -3.00 2026-04-09T20:00:00+02:00"
+    expect night_summary(ann) == "incomplete 15 2 2 12 -3.00 2026-04-09T20:00:00+02:00"
   })
 }
 
@@ -160,7 +151,7 @@ test "a gap that spans midnight isn't filled" with scenarios {
   with_server(() => {
     temperatures = steady(5, -2) + steady(2, none) + steady(8, -2)
     ann = estate_with_files("ann", [("north", logger_file(evening, temperatures))])
-    expect summary(ann) == "incomplete 15 0 2 13 -2.00 {evening}"
+    expect night_summary(ann) == "incomplete 15 0 2 13 -2.00 {evening}"
   })
 }
 
@@ -171,20 +162,8 @@ test "a night has 14 or 16 hours when the clocks change" with scenarios {
     ])
     send(ann, "hill", logger_file("2026-10-24T00:00:00+02:00", steady(49, -1)))
     send(ann, "hill", logger_file("2026-10-25T01:30:00Z", [-5]))
-    expect summary(ann, "2026-03-29") == "measured 14 0 0 14 -1.00 2026-03-28T18:00:00+01:00"
-    expect summary(ann, "2026-10-25") == "measured 16 0 0 16 -5.00 2026-10-25T02:30:00+01:00"
-  })
-}
-
-// Each stored day's status, its hours of each kind, and its degree days.
-fn backfilled(estate: TestClient, from: Str, to: Str) -> List<Text> {
-  backfill(estate, ["north"], from, to)
-  reply = estate.get("/days?from={from}&to={to}")
-  List.filled_by(reply.int_at("days.size"), i => {
-    ["status", "hours", "estimated_hours", "missing_hours", "frost_hours", "degree_days"]
-      .map(field => reply.json_at("days.{i}.{field}"))
-      .join(" ")
-      .replace("\"", "")
+    expect night_summary(ann, "2026-03-29") == "measured 14 0 0 14 -1.00 2026-03-28T18:00:00+01:00"
+    expect night_summary(ann, "2026-10-25") == "measured 16 0 0 16 -5.00 2026-10-25T02:30:00+01:00"
   })
 }
 
@@ -194,16 +173,16 @@ test "where clocks went back across midnight, the repeated stretch is part of th
     // At 00:01 on the 7th, St. John's went back to 23:01 on the 6th.
     file = logger_file("2010-11-06T00:00:00Z", steady(27, 3) + steady(1, -2) + steady(44, 3))
     ann = estate_with_files("ann", [("north", file)], "America/St_Johns")
-    expect backfilled(ann, "2010-11-06", "2010-11-07")
+    expect backfilled_days(ann, "2010-11-06", "2010-11-07")
       == ["measured 24 0 0 0 0.00", "measured 25 0 0 1 0.00"]
-    expect summary(ann, "2010-11-07") == "measured 16 0 0 1 -2.00 2010-11-06T23:30:00-03:30"
+    expect night_summary(ann, "2010-11-07") == "measured 16 0 0 1 -2.00 2010-11-06T23:30:00-03:30"
 
     // This gap's neighbors show the 6th and the 7th.
     reply = remove_readings(ann, "north", "2010-11-07T04:00:00Z", "2010-11-07T05:00:00Z")
     expect reply.int_at("removed") == 2
-    expect backfilled(ann, "2010-11-06", "2010-11-07")
+    expect backfilled_days(ann, "2010-11-06", "2010-11-07")
       == ["measured 24 0 0 0 0.00", "incomplete 25 0 2 1 null"]
-    expect summary(ann, "2010-11-07") == "incomplete 16 0 2 1 -2.00 2010-11-06T23:30:00-03:30"
+    expect night_summary(ann, "2010-11-07") == "incomplete 16 0 2 1 -2.00 2010-11-06T23:30:00-03:30"
   })
 }
 
@@ -212,9 +191,9 @@ test "a reading from a repeated hour counts in that hour, and in no other" with 
     // At 02:00 on the 5th, Casey went back to 23:00 on the 4th.
     file = logger_file("2010-03-03T00:00:00Z", steady(39, -3) + steady(1, 5) + steady(56, -3))
     ann = estate_with_files("ann", [("north", file)], "Antarctica/Casey")
-    expect backfilled(ann, "2010-03-04", "2010-03-05")
+    expect backfilled_days(ann, "2010-03-04", "2010-03-05")
       == ["measured 24 0 0 24 0.00", "measured 27 0 0 26 0.00"]
-    expect summary(ann, "2010-03-05") == "measured 18 0 0 17 -3.00 2010-03-04T18:00:00+11:00"
+    expect night_summary(ann, "2010-03-05") == "measured 18 0 0 17 -3.00 2010-03-04T18:00:00+11:00"
   })
 }
 
@@ -224,7 +203,7 @@ test "a neighbor is found at either end of its day, in the furthest zones" with 
     day = steady(1, -1) + steady(22, none) + steady(1, -1)
     file = logger_file("2026-04-09T00:00:00{offset}", day + day)
     ann = estate_with_files("ann", [("north", file)], zone_name)
-    expect summary(ann) == "estimated 15 13 0 15 -1.00 2026-04-09T23:00:00{offset}"
+    expect night_summary(ann) == "estimated 15 13 0 15 -1.00 2026-04-09T23:00:00{offset}"
   })
 }
 
@@ -237,7 +216,7 @@ test "the lowest reading's time is exact, on the first date and the last" with s
     )
 
     ann = estate_with_files("ann", [("north", "time,temperature_c\n{sent},-1\n")], zone_name)
-    expect summary(ann, date) == "incomplete 15 0 14 1 -1.00 {shown}"
+    expect night_summary(ann, date) == "incomplete 15 0 14 1 -1.00 {shown}"
     expect remove_readings(ann, "north", shown, shown).int_at("removed") == 1
   })
 }
@@ -246,17 +225,13 @@ test "blocks come once each, in order of name, even without readings" with scena
   with_server(() => {
     ann = estate_with_north()
     for name in ["west", "east"] { add_block(ann, name, "Europe/Paris") }
-    expect summary(ann) == "incomplete 15 0 15 null null null"
+    expect night_summary(ann) == "incomplete 15 0 15 null null null"
     for (named, expected) in [
       ("", "east null, north 8, west null"),
       ("&block=west&block=east&block=west", "east null, west null"),
     ] {
       reply = ann.get("/night?date=2026-04-10{named}")
-      shown = List<Text>.filled_by(reply.int_at("nights.size"), i => {
-        "{reply.text_at("nights.{i}.block")} {reply.json_at("nights.{i}.frost_hours")}"
-      })
-
-      expect shown.join(", ") == expected
+      expect fields_of_each(reply, "nights", ["block", "frost_hours"]).join(", ") == expected
     }
 
     expect sign_up("bo").get("/night?date=2026-04-10").json_at("nights") == "[]"
@@ -283,7 +258,7 @@ test "a night that races with an upload has all of it or none" with scenarios {
     ann = estate_with_files("ann", [("north", logger_file(evening, steady(15, 2)))])
     seen = simulate(only: [], () => tasks.map_index(4, i => {
       if i == 0 { send(ann, "north", logger_file(evening, steady(15, -2))) }
-      summary(ann)
+      night_summary(ann)
     }))
 
     (mild, cold) = ("measured 15 0 0 0 2.00 {evening}", "measured 15 0 0 15 -2.00 {evening}")

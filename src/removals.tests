@@ -2,22 +2,21 @@ import tasks
 import time
 import server/scenarios { TestClient, anonymous, kill, set_disk_fault, start, wait }
 import ./clients {
-  ask_for_backfill, backfill, estate_with_files, logger_file, remove_readings, sign_up, steady,
-  upload, wait_until_done, with_server,
+  ask_for_backfill, backfill, estate_with_files, fields, logger_file, remove_readings, sign_up,
+  steady, upload, wait_until_done, with_server,
 }
 
 // What's stored for one of north's days.
-fn stored(estate: TestClient, date: Str) -> Text {
+fn stored_day(estate: TestClient, date: Str) -> Text {
   reply = estate.get("/days?from={date}&to={date}&block=north")
-  ["status", "degree_days", "frost_hours", "estimated_hours", "missing_hours"]
-    .map(field => reply.json_at("days.0.{field}"))
-    .join(" ")
-    .replace("\"", "")
+  fields(reply, "days.0", [
+    "status", "degree_days", "frost_hours", "estimated_hours", "missing_hours",
+  ])
 }
 
-fn backfilled(estate: TestClient, date: Str) -> Text {
+fn day_after_backfill(estate: TestClient, date: Str) -> Text {
   backfill(estate, ["north"], date, date)
-  stored(estate, date)
+  stored_day(estate, date)
 }
 
 fn estate_with_broken_sensor() -> TestClient {
@@ -35,11 +34,11 @@ const without_broken_hours = "estimated 10.00 0 4 0"
 test "removed readings leave a gap, which the next backfill fills" with scenarios {
   with_server(() => {
     ann = estate_with_broken_sensor()
-    expect backfilled(ann, "2026-07-10") == with_broken_hours
+    expect day_after_backfill(ann, "2026-07-10") == with_broken_hours
     reply = remove_broken_hours(ann)
     expect reply.status() == 200 and reply.body == `{"removed":4}`
-    expect stored(ann, "2026-07-10") == with_broken_hours
-    expect backfilled(ann, "2026-07-10") == without_broken_hours
+    expect stored_day(ann, "2026-07-10") == with_broken_hours
+    expect day_after_backfill(ann, "2026-07-10") == without_broken_hours
     expect remove_broken_hours(ann).body == `{"removed":0}`
   })
 }
@@ -55,12 +54,12 @@ test "a removal across midnight outlasts a restart, and its instants can be sent
 
     kill()
     start([])
-    expect backfilled(ann, "2026-07-11") == "incomplete null 0 0 1"
-    expect backfilled(ann, "2026-07-12") == "incomplete null 0 0 2"
+    expect day_after_backfill(ann, "2026-07-11") == "incomplete null 0 0 1"
+    expect day_after_backfill(ann, "2026-07-12") == "incomplete null 0 0 2"
 
     expect upload(ann, [("north", logger_file(from, steady(3, 21)))]).json_at("conflicts") == "[]"
-    expect backfilled(ann, "2026-07-11") == "measured 10.04 0 0 0"
-    expect backfilled(ann, "2026-07-12") == "measured 10.08 0 0 0"
+    expect day_after_backfill(ann, "2026-07-11") == "measured 10.04 0 0 0"
+    expect day_after_backfill(ann, "2026-07-12") == "measured 10.08 0 0 0"
   })
 }
 
@@ -154,7 +153,7 @@ test "a backfill that races with removals stores nothing stale once they're answ
 
     expect counts.sorted() == [0, 4]
     wait_until_done(ann, id)
-    if when_answered == 0 { expect stored(ann, "2026-07-10") == without_broken_hours }
+    if when_answered == 0 { expect stored_day(ann, "2026-07-10") == without_broken_hours }
   })
 }
 
@@ -191,7 +190,7 @@ test "an estate that floods the server with removals doesn't hold up a morning c
           .text_at("id")
         wait(500ms)
         expect bo.get("/backfills/{id}").text_at("status") == "done"
-        expect stored(bo, "2027-02-28") == "measured 0.00 24 0 0"
+        expect stored_day(bo, "2027-02-28") == "measured 0.00 24 0 0"
       },
     )
 

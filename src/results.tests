@@ -2,8 +2,8 @@ import random
 import tasks
 import server/scenarios { TestClient, kill, start }
 import ./clients {
-  add_block, ask_for_backfill, backfill, estate_with_files, file_of, logger_file, sign_up, steady,
-  upload, wait_until_done, with_server,
+  add_block, ask_for_backfill, backfill, estate_with_files, fields_of_each, file_of, logger_file,
+  sign_up, steady, upload, wait_until_done, with_server,
 }
 import ./samples { at }
 
@@ -24,13 +24,7 @@ fn estate_with_readings() -> TestClient {
 
 // Each day's status, degree days and frost hours.
 fn summary(estate: TestClient, query: Str = four_days) -> List<Text> {
-  reply = estate.get("/days?{query}")
-  List.filled_by(reply.int_at("days.size"), i => {
-    ["status", "degree_days", "frost_hours"]
-      .map(field => reply.json_at("days.{i}.{field}"))
-      .join(" ")
-      .replace("\"", "")
-  })
+  fields_of_each(estate.get("/days?{query}"), "days", ["status", "degree_days", "frost_hours"])
 }
 
 const expected: List<Text> = [

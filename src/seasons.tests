@@ -1,7 +1,8 @@
 import tasks
 import server/scenarios { TestClient, anonymous, kill, start }
 import ./clients {
-  add_block, backfill, file_of, logger_file, remove_readings, sign_up, steady, upload, with_server,
+  add_block, backfill, fields, fields_of_each, file_of, logger_file, remove_readings, sign_up,
+  steady, upload, with_server,
 }
 import ./samples { at }
 
@@ -36,18 +37,12 @@ fn remove_a_night(estate: TestClient) {
   expect reply.int_at("removed") == 9
 }
 
-// Some fields of the first block, with spaces between them.
-fn fields(estate: TestClient, query: Str, names: [Text]) -> Text {
-  reply = estate.get("/season?{query}")
-  names.map(name => reply.json_at("blocks.0.{name}")).join(" ").replace("\"", "")
-}
-
 fn total(estate: TestClient, query: Str = five_days) -> Text {
-  fields(estate, query, ["total_low", "total_high"])
+  fields(estate.get("/season?{query}"), "blocks.0", ["total_low", "total_high"])
 }
 
 fn target_dates(estate: TestClient, index: Int, query: Str = five_days) -> Text {
-  fields(estate, query, ["targets.{index}.earliest", "targets.{index}.latest"])
+  fields(estate.get("/season?{query}"), "blocks.0.targets.{index}", ["earliest", "latest"])
 }
 
 // The statuses that any dates have, and how many have each.
@@ -100,7 +95,8 @@ test "an outage widens the range, late readings narrow it, and new settings outd
     expect total(ann) == "51.25 51.25"
 
     put_north(ann, `"frost_c":2`)
-    expect total(ann) == "51.25 51.25" and fields(ann, five_days, ["targets"]) == "[]"
+    expect total(ann) == "51.25 51.25"
+    expect ann.get("/season?{five_days}").json_at("blocks.0.targets") == "[]"
     put_north(ann, `"base_c":5`)
     expect total(ann) == "0.00 125.00" and statuses(ann) == "5 outdated"
     backfill(ann, ["north"], "2026-07-01", "2026-07-01")
@@ -147,11 +143,7 @@ test "blocks come once each, in order of name, with their own settings" with sce
       ("&block=north&block=east&block=north", "east 5.00, north 50.00"),
     ] {
       reply = ann.get("/season?{five_days}{named}")
-      shown = List<Text>.filled_by(reply.int_at("blocks.size"), i => {
-        "{reply.text_at("blocks.{i}.block")} {reply.json_at("blocks.{i}.total_high")}"
-      })
-
-      expect shown.join(", ") == expected
+      expect fields_of_each(reply, "blocks", ["block", "total_high"]).join(", ") == expected
     }
   })
 }
