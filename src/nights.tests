@@ -1,8 +1,8 @@
 import tasks
 import server/scenarios { TestClient, anonymous, set_disk_fault }
 import ./clients {
-  add_block, ask_for_backfill, backfill, backfilled_days, estate_with_files, fields_of_each,
-  logger_file, night_summary, remove_readings, sign_up, steady, upload, with_server,
+  add_block, backfill, backfilled_days, estate_with_files, fields_of_each, logger_file,
+  night_summary, remove_readings, sign_up, steady, upload, with_server,
 }
 import ./samples { at }
 
@@ -64,68 +64,6 @@ test "looking at a night stores nothing, so it works on a full disk" with scenar
     set_disk_fault(:ok)
     expect ann.get("/blocks").body == blocks
       and ann.get("/days?{both_days}").json_at("days") == "[]"
-  })
-}
-
-// A night at 1, but for -3 from 01:00 to 06:00. Its notes are at 00:00 and at 06:00.
-fn noted_night(at_midnight: Str, at_six: Str) -> Text {
-  first = at(evening)
-  var file = "time,temperature_c,note\n"
-  for hour in 0..15 {
-    note = if hour == 6 { at_midnight } else if hour == 12 { at_six } else { "" }
-    file.add("{first + 1h * hour},{if 7 <= hour <= 12 { -3 } else { 1 }},{note}\n")
-  }
-
-  file
-}
-
-test "a cell with a line break refuses the file, so ditto marks can't swallow rows" with scenarios {
-  with_server(() => {
-    ann = sign_up("ann")
-    add_block(ann, "north", "Europe/Paris")
-    dittos = noted_night(`"`, `"`)
-    for (file, line) in [
-      (dittos, 8),
-      (dittos.replace("\n", "\r\n"), 8),
-      (dittos.replace(`,1,"`, `,,"`), 8),
-      (noted_night("\"fans on\nby hand\"", ""), 8),
-      (noted_night(`"`, `"fans on"`), 8),
-      (noted_night("", "").replace("note", "\"a\nnote\""), 1),
-    ] {
-      reply = upload(ann, [("north", file)])
-      expect reply.status() == 400 and reply.text_at("error") == "bad_file"
-      expect reply.int_at("file") == 1 and reply.int_at("line") == line
-      expect reply.text_at("message").contains("line break")
-      expect night_summary(ann) == "incomplete 15 0 15 null null null"
-    }
-
-    quoted = upload(ann, [("north", noted_night(`"fans on, 2"" of snow"`, `""""`))])
-    expect quoted.status() == 200 and quoted.int_at("readings") == 15
-    expect night_summary(ann) == "measured 15 0 0 6 -3.00 2026-04-10T01:00:00+02:00"
-  })
-}
-
-test "a logger that always sends one idempotency key has all its readings stored" with scenarios {
-  with_server(() => {
-    ann = sign_up("ann")
-    add_block(ann, "west", "Europe/Paris")
-    logger = ann.with_header("idempotency-key", "logger-7")
-    for _ in 0..2 {
-      reply = upload(logger, [("west", logger_file(evening, steady(6, 1)))])
-      expect reply.status() == 200 and reply.int_at("readings") == 6
-      expect reply.json_at("conflicts") == "[]"
-    }
-
-    morning = upload(logger, [("west", logger_file("2026-04-10T00:00:00+02:00", steady(9, -3)))])
-    expect morning.status() == 200 and morning.int_at("readings") == 9
-    expect night_summary(ann) == "measured 15 0 0 9 -3.00 2026-04-10T00:00:00+02:00"
-
-    // Other routes still go by the key.
-    manager = ann.with_header("idempotency-key", "manager-1")
-    ids = [1, 2].map(
-      _ => ask_for_backfill(manager, ["west"], "2026-04-10", "2026-04-10").text_at("id")
-    )
-    expect ids[0] == ids[1]
   })
 }
 

@@ -1,11 +1,13 @@
 import tasks
 import server/scenarios { TestClient, becomes_true, set_disk_fault, wait }
 import ./clients {
-  add_block, ask_for_backfill, estate_with_blocks, logger_file, remove_readings, sign_up, steady,
-  upload, with_server,
+  add_block, ask_for_backfill, estate_with_blocks, logger_file, night_summary, remove_readings,
+  sign_up, steady, upload, with_server,
 }
+import ./samples { at }
 
 const two_blocks: List<Text> = ["north", "south"]
+const evening = "2026-04-09T18:00:00+02:00"
 
 // A file with `count` readings, `step` apart.
 fn spaced(first: Moment, step: Duration, count: Int) -> Text {
@@ -37,6 +39,68 @@ test "a refusal says which file is at fault" with scenarios {
     expect unknown.text_at("error") == "unknown_block" and unknown.int_at("file") == 2
     expect upload(sign_up("bo"), [("north", good)]).text_at("error") == "unknown_block"
     expect ann.post("/readings", `{}`).status() == 415
+  })
+}
+
+// A night at 1, but for -3 from 01:00 to 06:00. Its notes are at 00:00 and at 06:00.
+fn noted_night(at_midnight: Str, at_six: Str) -> Text {
+  first = at(evening)
+  var file = "time,temperature_c,note\n"
+  for hour in 0..15 {
+    note = if hour == 6 { at_midnight } else if hour == 12 { at_six } else { "" }
+    file.add("{first + 1h * hour},{if 7 <= hour <= 12 { -3 } else { 1 }},{note}\n")
+  }
+
+  file
+}
+
+test "a cell with a line break refuses the file, so ditto marks can't swallow rows" with scenarios {
+  with_server(() => {
+    ann = sign_up("ann")
+    add_block(ann, "north", "Europe/Paris")
+    dittos = noted_night(`"`, `"`)
+    for (file, line) in [
+      (dittos, 8),
+      (dittos.replace("\n", "\r\n"), 8),
+      (dittos.replace(`,1,"`, `,,"`), 8),
+      (noted_night("\"fans on\nby hand\"", ""), 8),
+      (noted_night(`"`, `"fans on"`), 8),
+      (noted_night("", "").replace("note", "\"a\nnote\""), 1),
+    ] {
+      reply = upload(ann, [("north", file)])
+      expect reply.status() == 400 and reply.text_at("error") == "bad_file"
+      expect reply.int_at("file") == 1 and reply.int_at("line") == line
+      expect reply.text_at("message").contains("line break")
+      expect night_summary(ann) == "incomplete 15 0 15 null null null"
+    }
+
+    quoted = upload(ann, [("north", noted_night(`"fans on, 2"" of snow"`, `""""`))])
+    expect quoted.status() == 200 and quoted.int_at("readings") == 15
+    expect night_summary(ann) == "measured 15 0 0 6 -3.00 2026-04-10T01:00:00+02:00"
+  })
+}
+
+test "a logger that always sends one idempotency key has all its readings stored" with scenarios {
+  with_server(() => {
+    ann = sign_up("ann")
+    add_block(ann, "west", "Europe/Paris")
+    logger = ann.with_header("idempotency-key", "logger-7")
+    for _ in 0..2 {
+      reply = upload(logger, [("west", logger_file(evening, steady(6, 1)))])
+      expect reply.status() == 200 and reply.int_at("readings") == 6
+      expect reply.json_at("conflicts") == "[]"
+    }
+
+    morning = upload(logger, [("west", logger_file("2026-04-10T00:00:00+02:00", steady(9, -3)))])
+    expect morning.status() == 200 and morning.int_at("readings") == 9
+    expect night_summary(ann) == "measured 15 0 0 9 -3.00 2026-04-10T00:00:00+02:00"
+
+    // Other routes still go by the key.
+    manager = ann.with_header("idempotency-key", "manager-1")
+    ids = [1, 2].map(
+      _ => ask_for_backfill(manager, ["west"], "2026-04-10", "2026-04-10").text_at("id")
+    )
+    expect ids[0] == ids[1]
   })
 }
 
