@@ -4,15 +4,13 @@ import ./clients {
   add_block, ask_for_backfill, estate_with_blocks, sign_up, wait_until_done, with_server,
 }
 
-const two_blocks: List<Text> = ["north", "south"]
-
 fn days_done(estate: TestClient, id: Str) -> Int {
   estate.get("/backfills/{id}").int_at("days_done")
 }
 
 test "a backfill is accepted at once, and finishes in the background" with scenarios {
   with_server(() => {
-    ann = estate_with_blocks("ann", two_blocks)
+    ann = estate_with_blocks("ann")
     reply = ask_for_backfill(ann, ["south", "north", "south"], "2026-04-01", "2026-10-31")
     expect reply.status() == 202 and reply.text_at("status") == "running"
     expect reply.json_at("blocks") == `["north","south"]` and reply.int_at("days_total") == 428
@@ -24,7 +22,7 @@ test "a backfill is accepted at once, and finishes in the background" with scena
 
 test "a backfill with bad blocks or dates is refused" with scenarios {
   with_server(() => {
-    ann = estate_with_blocks("ann", two_blocks)
+    ann = estate_with_blocks("ann")
     expect ask_for_backfill(ann, ["north", "east"], "2026-04-01", "2026-04-01").text_at("error")
       == "unknown_block"
     expect ask_for_backfill(ann, [], "2026-04-01", "2026-04-01").text_at("field") == "blocks"
@@ -37,8 +35,8 @@ test "a backfill with bad blocks or dates is refused" with scenarios {
 // The server's work takes no time in these tests, so a slow disk is what makes a backfill last.
 test "other estates' ten years don't hold up a morning check" with scenarios {
   with_server(() => {
-    busy = ["ann", "cy", "di"].map(name => estate_with_blocks(name, two_blocks))
-    bo = estate_with_blocks("bo", two_blocks)
+    busy = ["ann", "cy", "di"].map(name => estate_with_blocks(name))
+    bo = estate_with_blocks("bo")
     set_disk_fault(:slow(100ms))
     ids = tasks.map_index(30, i => {
       ask_for_backfill(busy[i % 3], ["north", "south"], "2017-01-01", "2026-12-31").text_at("id")
@@ -53,7 +51,7 @@ test "other estates' ten years don't hold up a morning check" with scenarios {
 
 test "an estate's own ten years don't hold up its morning check" with scenarios {
   with_server(() => {
-    ann = estate_with_blocks("ann", two_blocks)
+    ann = estate_with_blocks("ann")
     set_disk_fault(:slow(100ms))
     ids = tasks.map_index(
       4,
@@ -68,7 +66,7 @@ test "an estate's own ten years don't hold up its morning check" with scenarios 
 
 test "a backfill goes on from where it was after a crash" with scenarios {
   with_server(() => {
-    ann = estate_with_blocks("ann", two_blocks)
+    ann = estate_with_blocks("ann")
     set_disk_fault(:slow(100ms))
     id = ask_for_backfill(ann, ["north"], "2024-01-01", "2026-12-31").text_at("id")
     wait(500ms)
@@ -84,7 +82,7 @@ test "a backfill goes on from where it was after a crash" with scenarios {
 
 test "an estate has at most 100 unfinished backfills" with scenarios {
   with_server(() => {
-    (ann, bo) = (estate_with_blocks("ann", two_blocks), estate_with_blocks("bo", two_blocks))
+    (ann, bo) = (estate_with_blocks("ann"), estate_with_blocks("bo"))
     set_disk_fault(:slow(100ms))
     statuses = tasks.map_index(
       101,
@@ -99,7 +97,7 @@ test "an estate has at most 100 unfinished backfills" with scenarios {
 
 test "a backfill's id doesn't show how many others were asked for at that moment" with scenarios {
   with_server(() => {
-    ann = estate_with_blocks("ann", two_blocks)
+    ann = estate_with_blocks("ann")
     ids = tasks.map_index(
       8,
       _ => ask_for_backfill(ann, ["north"], "2026-04-01", "2026-04-01").text_at("id"),

@@ -20,7 +20,11 @@ pub fn add_block(estate: TestClient, name: Str, zone: Str = "UTC") {
   expect estate.put("/blocks/{name}", "\{\"zone\":\"{zone}\"}").status() == 200
 }
 
-pub fn estate_with_blocks(name: Str, blocks: [Text], zone: Str = "UTC") -> TestClient {
+pub fn estate_with_blocks(
+  name: Str,
+  blocks: List<Text> = ["north", "south"],
+  zone: Str = "UTC",
+) -> TestClient {
   estate = sign_up(name)
   for block in blocks { add_block(estate, block, zone) }
   estate
@@ -90,6 +94,9 @@ pub fn fields(reply: Reply, path: Str, names: [Text]) -> Text {
 pub fn fields_of_each(reply: Reply, path: Str, names: [Text]) -> List<Text> {
   List.filled_by(reply.int_at("{path}.size"), i => fields(reply, "{path}.{i}", names))
 }
+
+// When the night of 2026-04-10 begins in Paris.
+pub const evening = "2026-04-09T18:00:00+02:00"
 
 // The first block's status for a night, its hours of each kind, and its lowest reading.
 pub fn night_summary(estate: TestClient, date: Str = "2026-04-10") -> Text {

@@ -3,7 +3,6 @@ import server/scenarios { TestClient }
 import ./clients { backfill, estate_with_blocks, file_of, logger_file, steady, upload, with_server }
 
 const three_blocks: List<Text> = ["north", "west", "east"]
-const paris = "Europe/Paris"
 
 fn conflicts_of(estate: TestClient, files: [(Text, Text)]) -> Text {
   upload(estate, files).json_at("conflicts")
@@ -29,13 +28,13 @@ fn frost_on_april_10(estate: TestClient) -> Int {
 
 test "overwritten readings are reported, and repeated ones aren't" with scenarios {
   with_server(() => {
-    ann = estate_with_blocks("ann", three_blocks, paris)
+    ann = estate_with_blocks("ann", three_blocks, "Europe/Paris")
     local = List.filled_by(24, hour => "2026-04-10T{hour.zero_pad(2)}:00:00+02:00,-3")
     expect conflicts_of(ann, [("north", file_of(local))]) == "[]"
 
     in_utc = logger_file("2026-04-09T22:00:00Z", steady(24, -3)).replace(",-3", ",-3.001")
     expect conflicts_of(ann, [("north", in_utc)]) == "[]"
-    expect conflicts_of(estate_with_blocks("bo", three_blocks, paris), april_10(2)) == "[]"
+    expect conflicts_of(estate_with_blocks("bo", three_blocks, "Europe/Paris"), april_10(2)) == "[]"
     expect frost_on_april_10(ann) == 24
 
     expect conflicts_of(ann, april_10(2))
@@ -46,7 +45,7 @@ test "overwritten readings are reported, and repeated ones aren't" with scenario
 
 test "a batch's own rows can conflict, even if the last is what was stored" with scenarios {
   with_server(() => {
-    ann = estate_with_blocks("ann", three_blocks, paris)
+    ann = estate_with_blocks("ann", three_blocks, "Europe/Paris")
     files: List<(Text, Text)> = [
       ("west", logger_file("2026-05-01T06:00:00+02:00", [4, 5, 6])),
       ("west", logger_file("2026-05-01T06:00:00+02:00", [9, 5]) + "2026-05-01T08:00:00+02:00,\n"),
@@ -63,7 +62,7 @@ test "the first and last conflicts keep their fractions of a second" with scenar
   with_server(() => {
     (first, last) = ("1970-01-01T00:00:00.000001Z", "2099-12-31T23:59:59.5Z")
     file = file_of(["{last},1", "{first},1", "{last},1.01", "{first},0.99"])
-    expect conflicts_of(estate_with_blocks("ann", three_blocks, paris), [("west", file)])
+    expect conflicts_of(estate_with_blocks("ann", three_blocks, "Europe/Paris"), [("west", file)])
       == "[{entry("west", 2, first, last)}]"
   })
 }
@@ -71,7 +70,7 @@ test "the first and last conflicts keep their fractions of a second" with scenar
 test "of two loggers that upload at once, the one that overwrites the other is told"
     with scenarios {
   with_server(() => {
-    ann = estate_with_blocks("ann", three_blocks, paris)
+    ann = estate_with_blocks("ann", three_blocks, "Europe/Paris")
     replies = simulate(only: [], () => tasks.map([-3, 2], it => conflicts_of(ann, april_10(it))))
     all_day = "[{entry("north", 24, "2026-04-09T22:00:00Z", "2026-04-10T21:00:00Z")}]"
     expect replies == if frost_on_april_10(ann) == 24 { [all_day, "[]"] } else { ["[]", all_day] }
@@ -117,7 +116,7 @@ fn expected_conflicts(earlier: [Row], batch: [Row]) -> Text {
 test "any batches get the conflicts that the model gives" (rows: List<Row>, size: u8)
     with scenarios {
   with_server(() => {
-    ann = estate_with_blocks("ann", three_blocks, paris)
+    ann = estate_with_blocks("ann", three_blocks, "Europe/Paris")
     var earlier = List<Row>()
     for batch in rows.chunks(1 + Int(size) % 12) {
       expect conflicts_of(ann, batch.map(row => (row.block(), row.file())))

@@ -1,12 +1,11 @@
 import tasks
 import server/scenarios { TestClient, anonymous, set_disk_fault }
 import ./clients {
-  add_block, backfill, backfilled_days, estate_with_files, fields_of_each, logger_file,
+  add_block, backfill, backfilled_days, estate_with_files, evening, fields_of_each, logger_file,
   night_summary, remove_readings, sign_up, steady, upload, with_server,
 }
 import ./samples { at }
 
-const evening = "2026-04-09T18:00:00+02:00"
 const both_days = "from=2026-04-09&to=2026-04-10"
 
 fn send(estate: TestClient, block: Str, file: Str) {

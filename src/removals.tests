@@ -1,10 +1,10 @@
 import tasks
-import time
 import server/scenarios { TestClient, anonymous, kill, set_disk_fault, start, wait }
 import ./clients {
   ask_for_backfill, backfill, estate_with_files, fields, logger_file, remove_readings, sign_up,
   steady, upload, wait_until_done, with_server,
 }
+import ./samples
 
 // What's stored for one of north's days.
 fn stored_day(estate: TestClient, date: Str) -> Text {
@@ -175,7 +175,7 @@ test "an estate that floods the server with removals doesn't hold up a morning c
     start_of_july = "2026-07-01T00:00:00Z"
     ann = estate_with_files("ann", [("north", logger_file(start_of_july, steady(120, 5)))])
     bo = estate_with_files("bo", [("north", logger_file(start_of_july, [5]))])
-    first = time.parse(start_of_july) else panic("that's a timestamp")
+    first = samples.at(start_of_july)
     set_disk_fault(:slow(100ms))
     (counts, _) = tasks.all(
       () => tasks.map_index(120, hour => {

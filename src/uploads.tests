@@ -1,13 +1,10 @@
 import tasks
 import server/scenarios { TestClient, becomes_true, set_disk_fault, wait }
 import ./clients {
-  add_block, ask_for_backfill, estate_with_blocks, logger_file, night_summary, remove_readings,
-  sign_up, steady, upload, with_server,
+  add_block, ask_for_backfill, estate_with_blocks, evening, logger_file, night_summary,
+  remove_readings, sign_up, steady, upload, with_server,
 }
 import ./samples { at }
-
-const two_blocks: List<Text> = ["north", "south"]
-const evening = "2026-04-09T18:00:00+02:00"
 
 // A file with `count` readings, `step` apart.
 fn spaced(first: Moment, step: Duration, count: Int) -> Text {
@@ -18,18 +15,14 @@ test "a batch may have several files for several blocks" with scenarios {
   with_server(() => {
     day = logger_file("2026-04-01T00:00:00Z", steady(24, 12))
     blank = "time,temperature_c\n2026-04-02T00:00:00Z,\n"
-    reply = upload(estate_with_blocks("ann", two_blocks), [
-      ("north", day),
-      ("north", blank),
-      ("south", day),
-    ])
+    reply = upload(estate_with_blocks("ann"), [("north", day), ("north", blank), ("south", day)])
     expect reply.body == `{"files":3,"readings":48,"blank_rows":1,"conflicts":[]}`
   })
 }
 
 test "a refusal says which file is at fault" with scenarios {
   with_server(() => {
-    ann = estate_with_blocks("ann", two_blocks)
+    ann = estate_with_blocks("ann")
     good = logger_file("2026-04-01T00:00:00Z", [1, 2])
     bad = upload(ann, [("north", good), ("south", logger_file("2026-04-01T00:00:00Z", [1, -99]))])
     expect bad.status() == 400 and bad.int_at("file") == 2 and bad.int_at("line") == 3
@@ -106,7 +99,7 @@ test "a logger that always sends one idempotency key has all its readings stored
 
 test "an upload is answered as if it had no idempotency key, whatever its key is" with scenarios {
   with_server(() => {
-    ann = estate_with_blocks("ann", two_blocks)
+    ann = estate_with_blocks("ann")
     put_east = ann.with_header("idempotency-key", "east-1")
     add_block(put_east, "east")
     for hour, key in ["east-1", "fresh", "", "two words", "é", "k".repeat(5_000)] {
@@ -127,7 +120,7 @@ test "an upload is answered as if it had no idempotency key, whatever its key is
 
 test "a block has at most 1,440 readings a day, and a refused batch saves nothing" with scenarios {
   with_server(() => {
-    ann = estate_with_blocks("ann", two_blocks)
+    ann = estate_with_blocks("ann")
     full = spaced(Moment.epoch(), 1m, 1_440)
     extra = spaced(Moment.epoch() + 30s, 1m, 1)
     for _ in 0..2 { expect upload(ann, [("north", full)]).status() == 200 }
@@ -142,13 +135,13 @@ test "a batch covers at most 10,000 days" with scenarios {
       ("north", spaced(Moment.epoch(), 24h, 5_000)),
       ("south", spaced(Moment.epoch(), 24h, 5_001)),
     ]
-    expect upload(estate_with_blocks("ann", two_blocks), files).status() == 413
+    expect upload(estate_with_blocks("ann"), files).status() == 413
   })
 }
 
 test "an estate that floods the server with batches doesn't shut out another" with scenarios {
   with_server(() => {
-    (ann, bo) = (estate_with_blocks("ann", two_blocks), sign_up("bo"))
+    (ann, bo) = (estate_with_blocks("ann"), sign_up("bo"))
     add_block(bo, "north")
     file = logger_file("2026-04-01T00:00:00Z", [1])
     set_disk_fault(:slow(100ms))
@@ -214,7 +207,7 @@ fn other_statuses(estate: TestClient) -> List<Int> {
 test "open uploads only use up the share that they have with removals" with scenarios {
   set_time_limit(120s)
   with_server(() => {
-    ann = estate_with_blocks("ann", two_blocks)
+    ann = estate_with_blocks("ann")
     count = each(127, 128, 300)
 
     // They're either still arriving or waiting for their turns, and spell their path in any way.
@@ -245,7 +238,7 @@ test "open uploads only use up the share that they have with removals" with scen
 
 test "an estate's other requests are still limited to 128 at once" with scenarios {
   with_server(() => {
-    ann = estate_with_blocks("ann", two_blocks)
+    ann = estate_with_blocks("ann")
     set_disk_fault(:slow(1s))
     statuses = tasks.map_index(140, _ => ann.put("/blocks/north", `{"zone":"UTC"}`).status())
     expect statuses.count(it => it == 200) == 128 and statuses.count(it => it == 429) == 12
@@ -254,7 +247,7 @@ test "an estate's other requests are still limited to 128 at once" with scenario
 
 test "a batch has at most 1,000 files and 8 MiB" with scenarios {
   with_server(() => {
-    ann = estate_with_blocks("ann", two_blocks)
+    ann = estate_with_blocks("ann")
     file: (Text, Text) = ("north", spaced(Moment.epoch(), 1m, 1))
     expect upload(ann, List.filled(1_000, file)).status() == 200
     expect upload(ann, List.filled(1_001, file)).status() == 413
