@@ -1,5 +1,5 @@
 import server/scenarios { kill, start }
-import ./clients { add_block, logger_file, remove_readings, sign_up, upload, with_server }
+import ./clients { add_block, fields, logger_file, remove_readings, sign_up, upload, with_server }
 
 test "a block has the usual thresholds until they're replaced, and survives a crash"
     with scenarios {
@@ -67,6 +67,20 @@ test "a block keeps its targets in the order given, until it's put again" with s
 
     add_block(ann, "north")
     expect ann.get("/blocks").json_at("blocks.0.targets") == "[]"
+  })
+}
+
+test "numbers may be sent in quotes, and a target's bad name is pointed out" with scenarios {
+  with_server(() => {
+    ann = sign_up("ann")
+    body = `{"zone":"Europe/Paris","base_c":"7.5",`
+      + `"targets":[{"name":"harvest","degree_days":"1300.5"}]}`
+    saved = ann.put("/blocks/north", body)
+    expect saved.status() == 200 and saved.json_at("base_c") == "7.50"
+    expect fields(saved, "targets.0", ["name", "degree_days"]) == "harvest 1300.50"
+
+    refused = ann.put("/blocks/north", body.replace("harvest", "Harvest"))
+    expect refused.status() == 400 and refused.text_at("field") == "targets[0].name"
   })
 }
 

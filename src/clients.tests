@@ -61,6 +61,10 @@ pub fn steady(hours: Int, degrees: Int?) -> List<Int?> { List.filled(hours, degr
 pub fn upload(estate: TestClient, files: [(Text, Text)], path: Str = "/readings") -> Reply {
   var parts = List<multipart.Part>()
   for (block, text) in files { parts.push(:file(block, "logger.csv", "text/csv", text)) }
+  upload_form(estate, parts, path)
+}
+
+pub fn upload_form(estate: TestClient, parts: [multipart.Part], path: Str = "/readings") -> Reply {
   form = multipart.encode(parts) catch _ { panic("that's a form") }
   estate.with_header("content-type", form.content_type).call_with_bytes("POST", path, form.body)
 }

@@ -112,6 +112,33 @@ test "a bad removal is refused, and removes nothing" with scenarios {
   })
 }
 
+test "a removal that's repeated with its idempotency key gets its first reply" with scenarios {
+  with_server(() => {
+    (from, to) = ("2026-04-10T01:00:00+02:00", "2026-04-10T02:00:00+02:00")
+    ann = estate_with_files("ann", [("west", logger_file(from, [1, 2]))])
+    keyed = ann.with_header("idempotency-key", "fix-1")
+    for _ in 0..2 {
+      expect remove_readings(keyed, "west", from, to).int_at("removed") == 2
+    }
+
+    expect remove_readings(ann, "west", from, to).int_at("removed") == 0
+  })
+}
+
+test "a removal or a backfill that runs backward is told so before its block is looked for"
+    with scenarios {
+  with_server(() => {
+    ann = sign_up("ann")
+    for reply in [
+      remove_readings(ann, "nowhere", "2026-04-10T02:00:00+02:00", "2026-04-10T01:00:00+02:00"),
+      ask_for_backfill(ann, ["nowhere"], "2026-04-10", "2026-04-09"),
+    ] {
+      expect reply.status() == 400 and reply.text_at("field") == "to"
+      expect reply.text_at("error") != "unknown_block"
+    }
+  })
+}
+
 test "the first and last instants that can be uploaded can be removed" with scenarios {
   with_server(() => {
     at = each("1970-01-01T00:00:00Z", "2100-01-01T00:59:59.999999+01:00")

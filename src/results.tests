@@ -2,8 +2,8 @@ import random
 import tasks
 import server/scenarios { TestClient, kill, start }
 import ./clients {
-  add_block, ask_for_backfill, backfill, estate_with_files, fields_of_each, file_of, logger_file,
-  sign_up, steady, upload, wait_until_done, with_server,
+  add_block, ask_for_backfill, backfill, backfilled_days, estate_with_blocks, estate_with_files,
+  fields_of_each, file_of, logger_file, sign_up, steady, upload, wait_until_done, with_server,
 }
 import ./samples { at }
 
@@ -161,6 +161,43 @@ test "the sheet has a row for each block and day, and leaves what's unknown blan
     bo = sign_up("bo")
     add_block(bo, "north")
     expect bo.get("/days.csv?{four_days}").body.lines().size == 1
+  })
+}
+
+test "both sheets mark a name that's all digits, and not one that has letters" with scenarios {
+  with_server(() => {
+    names: List<Text> = ["mar12", "007", "block-1"]
+    ann = estate_with_blocks("ann", names, "Europe/Paris")
+    backfill(ann, names, "2026-04-10", "2026-04-10")
+    expect ann.get("/days.csv?from=2026-04-10&to=2026-04-10").body.lines()[1..] == [
+      `"'007","2026-04-10","incomplete","","","24","0","24","Europe/Paris","10.00","30.00","0.00"`,
+      "block-1,2026-04-10,incomplete,,,24,0,24,Europe/Paris,10.00,30.00,0.00",
+      "mar12,2026-04-10,incomplete,,,24,0,24,Europe/Paris,10.00,30.00,0.00",
+    ]
+
+    expect ann.get("/season.csv?from=2026-04-10&to=2026-04-10").body.lines()[1..] == [
+      `"'007","2026-04-10","incomplete","0.00","20.00","0.00","20.00"`,
+      "block-1,2026-04-10,incomplete,0.00,20.00,0.00,20.00",
+      "mar12,2026-04-10,incomplete,0.00,20.00,0.00,20.00",
+    ]
+  })
+}
+
+test "where clocks move by half an hour, the day's last hour takes what's left" with scenarios {
+  with_server(() => {
+    file = logger_file("2026-04-05T00:00:00+11:00", steady(24, 2)) + "2026-04-05T23:45:00+10:30,-4"
+    ann = estate_with_files("ann", [("north", file)], "Australia/Lord_Howe")
+    expect backfilled_days(ann, "2026-04-05", "2026-04-06")
+      == ["measured 24 0 0 1 0.00", "incomplete 24 0 24 null null"]
+  })
+}
+
+test "a gap over a second midnight is filled if both its neighbors show one date" with scenarios {
+  with_server(() => {
+    // At 02:00 on the 5th, Casey went back to 23:00 on the 4th.
+    file = logger_file("2010-03-04T13:00:00Z", steady(1, -3) + steady(3, none) + steady(23, -3))
+    ann = estate_with_files("ann", [("north", file)], "Antarctica/Casey")
+    expect backfilled_days(ann, "2010-03-05", "2010-03-05") == ["estimated 27 3 0 27 0.00"]
   })
 }
 

@@ -1,8 +1,8 @@
 import tasks
 import server/scenarios { TestClient, anonymous, kill, start }
 import ./clients {
-  add_block, backfill, fields, fields_of_each, file_of, logger_file, remove_readings, sign_up,
-  steady, upload, with_server,
+  add_block, backfill, backfilled_days, estate_with_files, fields, fields_of_each, file_of,
+  logger_file, remove_readings, sign_up, steady, upload, with_server,
 }
 import ./samples { at }
 
@@ -116,6 +116,20 @@ test "a day of 25 hours has its estimates in its range" with scenarios {
     backfill(ann, ["west"], "2026-10-25", "2026-10-25")
     query = "from=2026-10-25&to=2026-10-25"
     expect statuses(ann, query) == "1 incomplete" and total(ann, query) == "5.20 14.80"
+  })
+}
+
+test "a date that a zone skipped is measured, and adds nothing" with scenarios {
+  with_server(() => {
+    file = logger_file("2011-12-29T00:00:00-10:00", steady(48, 20))
+    ann = estate_with_files("ann", [("north", file)], "Pacific/Apia")
+    expect backfilled_days(ann, "2011-12-29", "2011-12-31")
+      == ["measured 24 0 0 0 10.00", "measured 0 0 0 0 0.00", "measured 24 0 0 0 10.00"]
+    expect ann.get("/season.csv?from=2011-12-29&to=2011-12-31").body.lines()[1..] == [
+      "north,2011-12-29,measured,10.00,10.00,10.00,10.00",
+      "north,2011-12-30,measured,0.00,0.00,10.00,10.00",
+      "north,2011-12-31,measured,10.00,10.00,20.00,20.00",
+    ]
   })
 }
 

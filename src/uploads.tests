@@ -1,8 +1,9 @@
+import multipart
 import tasks
 import server/scenarios { TestClient, becomes_true, set_disk_fault, wait }
 import ./clients {
-  add_block, ask_for_backfill, estate_with_blocks, evening, logger_file, night_summary,
-  remove_readings, sign_up, steady, upload, with_server,
+  add_block, ask_for_backfill, estate_with_blocks, evening, file_of, logger_file, night_summary,
+  remove_readings, sign_up, steady, upload, upload_form, with_server,
 }
 import ./samples { at }
 
@@ -32,6 +33,43 @@ test "a refusal says which file is at fault" with scenarios {
     expect unknown.text_at("error") == "unknown_block" and unknown.int_at("file") == 2
     expect upload(sign_up("bo"), [("north", good)]).text_at("error") == "unknown_block"
     expect ann.post("/readings", `{}`).status() == 415
+  })
+}
+
+test "a temperature is rounded before it's compared with frost, another or its limit"
+    with scenarios {
+  with_server(() => {
+    ann = estate_with_blocks("ann", ["north"], "Europe/Paris")
+    three = "2026-04-10T03:00:00+02:00"
+    expect upload(ann, [("north", file_of(["{three},-0.004"]))]).json_at("conflicts") == "[]"
+    expect night_summary(ann) == "incomplete 15 0 14 0 0.00 {three}"
+    expect upload(ann, [("north", file_of(["{three},-0.006"]))]).int_at("conflicts.0.instants") == 1
+    expect night_summary(ann) == "incomplete 15 0 14 1 -0.01 {three}"
+
+    expect upload(ann, [("north", file_of(["{three},70.004"]))]).status() == 200
+    too_hot = upload(ann, [("north", file_of(["{three},70.006"]))])
+    expect too_hot.status() == 400 and too_hot.text_at("error") == "bad_file"
+    expect too_hot.int_at("line") == 2
+  })
+}
+
+test "a form needs a file and nothing but files, though a file needs no rows" with scenarios {
+  with_server(() => {
+    ann = estate_with_blocks("ann", ["north"], "Europe/Paris")
+    field = multipart.Part.field("note", "fans on")
+    good = logger_file(evening, [-3])
+    file = multipart.Part.file("north", "logger.csv", "text/csv", good)
+    for reply in [upload_form(ann, []), upload_form(ann, [field])] {
+      expect reply.status() == 400 and reply.text_at("error") == "no_files"
+    }
+
+    mixed = upload_form(ann, [field, file])
+    expect mixed.status() == 400 and mixed.text_at("error") == "not_a_file"
+    expect night_summary(ann) == "incomplete 15 0 15 null null null"
+
+    header_only = upload(ann, [("north", file_of([]))])
+    expect header_only.status() == 200
+    expect header_only.int_at("files") == 1 and header_only.int_at("readings") == 0
   })
 }
 
