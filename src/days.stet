@@ -125,20 +125,14 @@ pub fn timed_hours(readings: [Reading], local: Zone, date: Date) -> List<TimedHo
     }
   }
 
-  filled = hours.fill_gaps(hourly_means(readings, local, date))
-  (start, end) = bounds(local, date)
-  own = readings.filter(reading => start <= reading.at < end)
+  taken = by_hour(readings, local, date)
+  filled = hours.fill_gaps(means_of(taken, local))
+  start = local.start_of_day(date)
   List.filled_by(filled.size, index => TimedHour {
     begins: start + 1h * index,
     hour: filled[index],
-    readings: own.filter(reading => hour_of(reading.at, start, filled.size) == index),
+    readings: taken[index],
   })
-}
-
-// When a day begins, and when the next does.
-fn bounds(local: Zone, date: Date) -> (Moment, Moment) {
-  next = date.plus_days(1) else panic("a Date is long before the year 9999")
-  (local.start_of_day(date), local.start_of_day(next))
 }
 
 // Returns the mean of each of the day's hours, or none for an hour that has no reading.
@@ -161,6 +155,19 @@ fn hourly_means(readings: [Reading], local: Zone, date: Date) -> List<Mean?> {
         == readings.any(reading => is_in_last_hour(reading.at, local, date, result.size))
   }
 
+  means_of(by_hour(readings, local, date), local)
+}
+
+// Returns the readings that were taken in each of the day's hours.
+fn by_hour(readings: [Reading], local: Zone, date: Date) -> List<List<Reading>> {
+  claim result.size == length(local, date)
+  claim every hour, taken in result {
+    identical(
+      taken,
+      readings.filter(reading => is_in_hour(reading.at, local, date, hour, result.size)),
+    )
+  }
+
   (start, end) = bounds(local, date)
   own = readings.filter(reading => start <= reading.at < end)
   hour_count = Size((end - start).seconds() / 3600)
@@ -173,7 +180,16 @@ fn hourly_means(readings: [Reading], local: Zone, date: Date) -> List<Mean?> {
     same_hour(readings, local, date, start, end, hour, hour_count)
   }
 
-  by_hour(own, local, start, hour_count)
+  List.filled_by(
+    hour_count,
+    hour => own.filter(reading => hour_of(reading.at, start, hour_count) == hour),
+  )
+}
+
+// When a day begins, and when the next does.
+fn bounds(local: Zone, date: Date) -> (Moment, Moment) {
+  next = date.plus_days(1) else panic("a Date is long before the year 9999")
+  (local.start_of_day(date), local.start_of_day(next))
 }
 
 // Which of its day's hours an instant is in. Where clocks move by half an hour, the last hour also
@@ -182,29 +198,15 @@ fn hour_of(at: Moment, start: Moment, hour_count: Size) -> Int {
   min((at - start).seconds() / 3600, hour_count - 1)
 }
 
-fn by_hour(readings: [Reading], local: Zone, start: Moment, hour_count: Size) -> List<Mean?> {
-  claim result.size == hour_count
-  claim every hour in 0..hour_count {
-    (result[hour] is not none)
-      == readings.any(reading => hour_of(reading.at, start, hour_count) == hour)
-  }
+fn means_of(taken: [List<Reading>], local: Zone) -> List<Mean?> {
+  claim result.size == taken.size
+  claim every hour in 0..taken.size { is_mean(result[hour], taken[hour], local) }
 
-  claim every hour in 0..hour_count {
-    is_mean(
-      result[hour],
-      readings.filter(reading => hour_of(reading.at, start, hour_count) == hour),
-      local,
-    )
-  }
-
-  List.filled_by(hour_count, hour => {
-    mean(readings.filter(reading => hour_of(reading.at, start, hour_count) == hour), local)
-  })
+  taken.map(readings => mean(readings, local))
 }
 
 // This rounds down, so that it's below a frost threshold exactly when the true mean is.
 fn mean(readings: [Reading], local: Zone) -> Mean? {
-  claim (result is none) == readings.is_empty()
   claim is_mean(result, readings, local)
 
   date = local.to_local((try readings.first()).at).date
