@@ -55,6 +55,13 @@ spec fn show_one_date(earlier: [Reading], later: [Reading], local: Zone) -> Bool
   }
 }
 
+// Whether the clock showed another date for one of the day's readings.
+spec fn any_shows_other_date(readings: [Reading], local: Zone, date: Date) -> Bool {
+  readings.any(
+    reading => is_in_day(reading.at, local, date) and local.to_local(reading.at).date != date
+  )
+}
+
 // Returns the totals for `date`. The readings may be in any order, and may include other days'.
 pub fn work_out(readings: [Reading], local: Zone, date: Date, thresholds: Thresholds) -> Totals
     uses nothing {
@@ -72,10 +79,7 @@ pub fn work_out(readings: [Reading], local: Zone, date: Date, thresholds: Thresh
     has_both_ends = readings.any(reading => is_in_first_hour(reading.at, local, date))
       and readings.any(reading => is_in_last_hour(reading.at, local, date, result.hours))
     if result.status() is :incomplete {
-      not has_both_ends
-        or readings.any(
-          reading => is_in_day(reading.at, local, date) and local.to_local(reading.at).date != date
-        )
+      not has_both_ends or any_shows_other_date(readings, local, date)
     } else {
       has_both_ends
     }
@@ -250,16 +254,10 @@ proof fn same_hour(
 proof fn one_date_all_day(readings: [Reading], local: Zone, date: Date) {
   spec means = hourly_means(readings, local, date)
 
-  claim readings.any(
-    reading => is_in_day(reading.at, local, date) and local.to_local(reading.at).date != date
-  ) or every at in 0..means.size { not hours.changes_date(means, at) }
+  claim any_shows_other_date(readings, local, date)
+    or every at in 0..means.size { not hours.changes_date(means, at) }
 
-  if readings.any(
-    reading => is_in_day(reading.at, local, date) and local.to_local(reading.at).date != date
-  ) {
-    return
-  }
-
+  if any_shows_other_date(readings, local, date) { return }
   prove every hour in 0..means.size { means[hour] is none or means[hour]?.date == date } by {
     own = readings.filter(reading => is_in_hour(reading.at, local, date, hour, means.size))
     prove every reading in own { local.to_local(reading.at).date == date }

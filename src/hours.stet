@@ -33,7 +33,7 @@ spec fn are_neighbors(measured: [Mean?], left: Int, right: Int) -> Bool {
     and every i in left + 1..right { measured[i] is none }
 }
 
-spec fn show_one_date(earlier: Mean?, later: Mean?) -> Bool {
+spec fn have_same_date(earlier: Mean?, later: Mean?) -> Bool {
   earlier is some(a) and later is some(b) and a.date is not none and a.date == b.date
 }
 
@@ -41,7 +41,7 @@ spec fn show_one_date(earlier: Mean?, later: Mean?) -> Bool {
 pub spec fn changes_date(measured: [Mean?], at: Int) -> Bool {
   any left in 0..at {
     any right in at + 1..measured.size {
-      are_neighbors(measured, left, right) and not show_one_date(measured[left], measured[right])
+      are_neighbors(measured, left, right) and not have_same_date(measured[left], measured[right])
     }
   }
 }
@@ -64,7 +64,7 @@ fn hour_at(measured: [Mean?], at: Size) -> Hour {
   claim every left in 0..at {
     every right in at + 1..measured.size {
       if are_neighbors(measured, left, right)
-          and show_one_date(measured[left], measured[right])
+          and have_same_date(measured[left], measured[right])
           and measured[left]?.temperature is some(a)
           and measured[right]?.temperature is some(b) {
         result is :estimated(t)
@@ -106,7 +106,8 @@ pub fn fill_gaps(measured: [Mean?]) -> List<Hour> {
 pub proof fn neighbors_decide(measured: [Mean?], left: Size, at: Size, right: Size) {
   require left < at < right, are_neighbors(measured, left, right)
 
-  claim (fill_gaps(measured)[at] is :estimated(_)) == show_one_date(measured[left], measured[right])
+  claim (fill_gaps(measured)[at] is :estimated(_))
+    == have_same_date(measured[left], measured[right])
 }
 
 // Whether these are the same hours, except perhaps for those that were missing.
