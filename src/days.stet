@@ -1,9 +1,12 @@
-// Works out one local calendar day from a block's readings.
+// Works out one local calendar day from a block's readings. What's proved about its results as a
+// whole is in days/lemmas.stet.
 import time
 import zone { Zone }
 import ./hours { Hour, Mean }
 import ./totals { Totals }
 import ./weather { Celsius, Date, Reading, Thresholds }
+
+part days/lemmas, days/steps
 
 // A day runs from the first time that the clock shows its date until the first that it shows the
 // next. So where clocks went back across midnight, the repeated stretch is part of the new day.
@@ -223,202 +226,4 @@ fn mean(readings: [Reading], local: Zone) -> Mean? {
       none
     },
   }
-}
-
-proof fn same_hour(
-  readings: [Reading],
-  local: Zone,
-  date: Date,
-  start: Moment,
-  end: Moment,
-  hour: Int,
-  hour_count: Size,
-) {
-  require 0 <= hour < hour_count
-  require start == local.start_of_day(date),
-    date.plus_days(1) is some(next) and end == local.start_of_day(next)
-
-  claim identical(
-    readings
-      .filter(reading => start <= reading.at < end)
-      .filter(reading => hour_of(reading.at, start, hour_count) == hour),
-    readings.filter(reading => is_in_hour(reading.at, local, date, hour, hour_count)),
-  )
-
-  if readings.last() is some(last) {
-    same_hour(readings[..readings.size - 1], local, date, start, end, hour, hour_count)
-  }
-}
-
-// Where the clock showed the day's own date for all its readings, no gap has a change of date.
-proof fn one_date_all_day(readings: [Reading], local: Zone, date: Date) {
-  spec means = hourly_means(readings, local, date)
-
-  claim any_shows_other_date(readings, local, date)
-    or every at in 0..means.size { not hours.changes_date(means, at) }
-
-  if any_shows_other_date(readings, local, date) { return }
-  prove every hour in 0..means.size { means[hour] is none or means[hour]?.date == date } by {
-    own = readings.filter(reading => is_in_hour(reading.at, local, date, hour, means.size))
-    prove every reading in own { local.to_local(reading.at).date == date }
-    prove own.is_empty() or local.to_local(own[0].at).date == date
-  }
-}
-
-// No reading from another day can change anything about this one, so no estimate draws on two days.
-pub proof fn other_days_are_ignored(
-  a: [Reading],
-  b: [Reading],
-  local: Zone,
-  date: Date,
-  thresholds: Thresholds,
-) {
-  require a.filter(reading => is_in_day(reading.at, local, date))
-    == b.filter(reading => is_in_day(reading.at, local, date))
-
-  claim work_out(a, local, date, thresholds) == work_out(b, local, date, thresholds)
-  claim timed_hours(a, local, date) == timed_hours(b, local, date)
-
-  (start, end) = bounds(local, date)
-  prove a.filter(reading => start <= reading.at < end)
-    == a.filter(reading => is_in_day(reading.at, local, date))
-  prove b.filter(reading => start <= reading.at < end)
-    == b.filter(reading => is_in_day(reading.at, local, date))
-}
-
-// No estimate draws on readings whose clock showed different dates, and any other gap between two
-// measured hours is filled.
-pub proof fn estimates_draw_on_one_date(
-  readings: [Reading],
-  local: Zone,
-  date: Date,
-  left: Size,
-  at: Size,
-  right: Size,
-) {
-  spec day = timed_hours(readings, local, date)
-
-  require left < at < right < day.size
-  require not day[left].readings.is_empty(), not day[right].readings.is_empty()
-  require every hour in left + 1..right { day[hour].readings.is_empty() }
-
-  claim (day[at].hour is :estimated(_))
-    == show_one_date(day[left].readings, day[right].readings, local)
-
-  means = hourly_means(readings, local, date)
-  prove every hour in left + 1..right { means[hour] is none } by {
-    hour_has_its_mean(readings, local, date, hour)
-  }
-
-  hour_has_its_mean(readings, local, date, left)
-  hour_has_its_mean(readings, local, date, right)
-  same_only_date(
-    means[left]?.date,
-    means[right]?.date,
-    day[left].readings,
-    day[right].readings,
-    local,
-  )
-  hours.neighbors_decide(means, left, at, right)
-}
-
-// The mean that a gap is filled from has the date of the readings that its hour lists.
-proof fn hour_has_its_mean(readings: [Reading], local: Zone, date: Date, hour: Size) {
-  spec day = timed_hours(readings, local, date)
-  spec means = hourly_means(readings, local, date)
-
-  require hour < day.size
-
-  claim means.size == day.size
-  claim (means[hour] is none) == day[hour].readings.is_empty()
-  claim if means[hour] is some(mean) { is_only_date(mean.date, day[hour].readings, local) }
-
-  own = readings.filter(reading => is_in_hour(reading.at, local, date, hour, means.size))
-  prove is_mean(means[hour], own, local)
-  prove every reading: Reading { own.has(reading) == day[hour].readings.has(reading) }
-  prove own.is_empty() or day[hour].readings.has(own[0])
-  prove day[hour].readings.is_empty() or own.has(day[hour].readings[0])
-  if means[hour] is some(mean) {
-    same_readings_same_date(mean.date, own, day[hour].readings, local)
-  }
-}
-
-proof fn same_readings_same_date(shown: time.Date?, a: [Reading], b: [Reading], local: Zone) {
-  require is_only_date(shown, a, local), every reading: Reading { a.has(reading) == b.has(reading) }
-
-  claim is_only_date(shown, b, local)
-}
-
-proof fn same_only_date(
-  a: time.Date?,
-  b: time.Date?,
-  earlier: [Reading],
-  later: [Reading],
-  local: Zone,
-) {
-  require not earlier.is_empty(), not later.is_empty()
-  require is_only_date(a, earlier, local), is_only_date(b, later, local)
-
-  claim show_one_date(earlier, later, local) == (a is not none and a == b)
-}
-
-// The same readings give the same day, whatever their order.
-pub proof fn order_is_ignored(
-  a: [Reading],
-  b: [Reading],
-  local: Zone,
-  date: Date,
-  thresholds: Thresholds,
-) {
-  require is_permutation(a, b)
-
-  claim work_out(a, local, date, thresholds) == work_out(b, local, date, thresholds)
-
-  (from_a, from_b) = (hourly_means(a, local, date), hourly_means(b, local, date))
-  prove every hour in 0..from_a.size { from_a[hour] == from_b[hour] } by {
-    in_a = a.filter(reading => is_in_hour(reading.at, local, date, hour, from_a.size))
-    in_b = b.filter(reading => is_in_hour(reading.at, local, date, hour, from_b.size))
-    one_mean(from_a[hour], from_b[hour], in_a, in_b, local)
-  }
-}
-
-proof fn one_mean(of_a: Mean?, of_b: Mean?, a: [Reading], b: [Reading], local: Zone) {
-  require is_permutation(a, b), is_mean(of_a, a, local), is_mean(of_b, b, local)
-
-  claim of_a == of_b
-}
-
-// Readings for missing hours, whatever their temperatures, can only narrow a day's range.
-pub proof fn late_readings_only_narrow(
-  before: [Reading],
-  after: [Reading],
-  local: Zone,
-  date: Date,
-  thresholds: Thresholds,
-) {
-  spec known = hours.fill_gaps(hourly_means(before, local, date))
-
-  require every hour in 0..known.size {
-    known[hour] is :missing
-      or is_permutation(
-        before.filter(reading => is_in_hour(reading.at, local, date, hour, known.size)),
-        after.filter(reading => is_in_hour(reading.at, local, date, hour, known.size)),
-      )
-  }
-
-  claim work_out(before, local, date, thresholds).range() is some(wider)
-    and work_out(after, local, date, thresholds).range() is some(narrower)
-    and narrower.is_within(wider)
-
-  (was, now) = (hourly_means(before, local, date), hourly_means(after, local, date))
-  prove every hour in 0..was.size {
-    if known[hour] is not :missing { was[hour] == now[hour] }
-  } by {
-    in_before = before.filter(reading => is_in_hour(reading.at, local, date, hour, was.size))
-    in_after = after.filter(reading => is_in_hour(reading.at, local, date, hour, now.size))
-    one_mean(was[hour], now[hour], in_before, in_after, local)
-  }
-
-  hours.known_hours_stay(was, now)
-  totals.filling_narrows(hours.fill_gaps(was), hours.fill_gaps(now), thresholds)
 }
