@@ -47,6 +47,20 @@ test "no zone is ever a whole day away from UTC" {
   }
 }
 
+test "merging keeps one reading for each instant, which is the last to arrive" (
+  stored: List<Reading>,
+  arriving: List<Reading>,
+) {
+  once = merged(stored, arriving).readings
+  all = stored + arriving
+  expect all.all(
+    it => once.filter(kept => kept.at == it.at)
+      == [all.last_where(last => last.at == it.at) else it]
+  )
+  expect once.all(kept => all.has(kept))
+  expect merged(once, arriving).readings == once
+}
+
 // One a minute, from the start of a day.
 fn minutes(day: Int, count: Int) -> List<Reading> {
   start = nth_date(day).start_of_day()
