@@ -72,13 +72,12 @@ fn save(caller: SignedIn<Text>, request: Request, block: Str, wanted: WantedSett
   settings = wanted.checked()
   database.write(request, caller, (state, tx) => {
     key = (tx.user_id, name)
-    revision = if state.blocks.get(key) is some(row) {
-      access.writer_for(tx).open(row).revision + 1
+    saved = if state.blocks.get(key) is some(row) {
+      Block { ..access.writer_for(tx).open(row).revised(), settings, targets: wanted.targets }
     } else {
-      0
+      Block { settings, revision: 0, targets: wanted.targets }
     }
 
-    saved = Block { settings, revision, targets: wanted.targets }
     state.blocks.put(key, Private(tx.user_id, saved))
     http.json_of(200, BlockReply(name, saved))
   })

@@ -27,7 +27,5 @@ fn on_date(state: State, viewer: Viewer, block: Str, date: time.Date) -> List<Re
 
 fn raise_revision(edit state: State, viewer: Viewer, name: Str) {
   estate = viewer.estate()
-  var block = access.block(state, viewer, name)
-  block.revision += 1
-  state.blocks.put((estate, name), Private(estate, block))
+  state.blocks.put((estate, name), Private(estate, access.block(state, viewer, name).revised()))
 }

@@ -37,6 +37,9 @@ pub type Targets = List<Target> where it.size <= 10, "can have at most 10 target
 // backfill knows that what it has just worked out is out of date.
 pub data Block { settings: Settings, revision: Int, targets: Targets = [] }
 
+// Returns the block with its next revision.
+pub fn Block.revised(take self) -> Block { Block { ..self, revision: @revision + 1 } }
+
 // One a minute, in order of time.
 pub type DayOfReadings = List<Reading> where it.size <= 1_440
 
