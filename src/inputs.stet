@@ -33,11 +33,17 @@ pub fn blocks(state: State, viewer: Viewer, names: [Text]) -> List<Text> {
   Set.of(names).keys().sorted()
 }
 
-// What a request for results or for a season asks about.
-pub data Query is http.Query { from: Date, to: Date, block: List<Text> = [] }
-
 // The blocks that were named, or else all of the estate's, in order of name.
 pub fn blocks_or_all(state: State, viewer: Viewer, names: [Text]) -> List<Text> {
   if not names.is_empty() { return blocks(state, viewer, names) }
   state.blocks.all().under(viewer.estate()).keys().map(((_, name)) => name)
+}
+
+// The query string of a request for results or for a season.
+pub data RangeQuery is http.Query { from: Date, to: Date, block: List<Text> = [] }
+
+// Returns the blocks and the dates that were asked for. Bad dates are refused before bad blocks.
+pub fn RangeQuery.checked(self, state: State, viewer: Viewer) -> (List<Text>, DateRange) {
+  dates = date_range(@from, @to)
+  (blocks_or_all(state, viewer, @block), dates)
 }

@@ -73,10 +73,10 @@ fn row_for(state: State, viewer: Viewer, name: Str, date: Morning) -> Row {
   Row(name, date, frost.work_out(nearby, local, date, settings.thresholds), local)
 }
 
-data Query is http.Query { date: Morning, block: List<Text> = [] }
+data NightQuery is http.Query { date: Morning, block: List<Text> = [] }
 data NightsReply is Json { nights: List<Row> }
 
-fn show(caller: SignedIn<Text>, request: Request, wanted: Query) -> NightsReply {
+fn show(caller: SignedIn<Text>, request: Request, wanted: NightQuery) -> NightsReply {
   database.read(request, state => {
     viewer = access.viewer_for(caller)
     blocks = inputs.blocks_or_all(state, viewer, wanted.block)

@@ -7,7 +7,7 @@ import server/http { Request, Response, SignedIn }
 import server/sheets
 import server/verbs { Verbs }
 import ./access { Viewer }
-import ./inputs { Query }
+import ./inputs { RangeQuery }
 import ./state { DayResult, State, database }
 import ./totals { DegreeDays, Status }
 import ./weather { Celsius }
@@ -79,9 +79,8 @@ fn Row.new(block: Str, date: time.Date, day: DayResult) -> Row {
 }
 
 // Returns the rows in order of block and then date.
-fn find_rows(wanted: Query, state: State, viewer: Viewer, max_days: Int) -> List<Row> {
-  dates = inputs.date_range(wanted.from, wanted.to)
-  blocks = inputs.blocks_or_all(state, viewer, wanted.block)
+fn find_rows(wanted: RangeQuery, state: State, viewer: Viewer, max_days: Int) -> List<Row> {
+  (blocks, dates) = wanted.checked(state, viewer)
   error.check(
     blocks.size * dates.size() <= max_days,
     "That's more than {max_days} days, over all the blocks.",
@@ -102,13 +101,13 @@ fn find_rows(wanted: Query, state: State, viewer: Viewer, max_days: Int) -> List
 
 data DaysReply is Json { days: List<Row> }
 
-fn list(caller: SignedIn<Text>, request: Request, wanted: Query) -> DaysReply {
+fn list(caller: SignedIn<Text>, request: Request, wanted: RangeQuery) -> DaysReply {
   database.read(request, state => {
     DaysReply { days: find_rows(wanted, state, access.viewer_for(caller), max_json_days) }
   })
 }
 
-fn download(caller: SignedIn<Text>, request: Request, wanted: Query) -> Response {
+fn download(caller: SignedIn<Text>, request: Request, wanted: RangeQuery) -> Response {
   database.read(request, state => {
     // With :words, a block called 3-4 isn't shown as a date.
     var sheet = csv.Writer.for_people(',', [:words])

@@ -7,7 +7,7 @@ import server/sheets
 import server/verbs { Verbs }
 import ./access { Viewer }
 import ./heat { Day, Status }
-import ./inputs { Query }
+import ./inputs { RangeQuery }
 import ./state { State, Target, database }
 import ./totals { DegreeDays }
 import ./weather { Date, DateRange }
@@ -22,10 +22,8 @@ pub fn add_routes(edit router: http.Router<Text>) {
   })
 }
 
-// Returns the blocks and the dates. It refuses a query in the same order as GET /days does.
-fn checked(wanted: Query, state: State, viewer: Viewer) -> (List<Text>, DateRange) {
-  dates = inputs.date_range(wanted.from, wanted.to)
-  blocks = inputs.blocks_or_all(state, viewer, wanted.block)
+fn blocks_and_dates(wanted: RangeQuery, state: State, viewer: Viewer) -> (List<Text>, DateRange) {
+  (blocks, dates) = wanted.checked(state, viewer)
   error.check(dates.size() <= max_dates, "That's more than 366 dates.", code: "too_many_days")
   (blocks, dates)
 }
@@ -95,10 +93,10 @@ fn Summary.new(block: Str, days: [Day], targets: [Target]) -> Summary {
 
 data SeasonReply is Json { blocks: List<Summary> }
 
-fn show(caller: SignedIn<Text>, request: Request, wanted: Query) -> SeasonReply {
+fn show(caller: SignedIn<Text>, request: Request, wanted: RangeQuery) -> SeasonReply {
   database.read(request, state => {
     viewer = access.viewer_for(caller)
-    (blocks, dates) = checked(wanted, state, viewer)
+    (blocks, dates) = blocks_and_dates(wanted, state, viewer)
     SeasonReply {
       blocks: blocks.map(name => {
         targets = access.block(state, viewer, name).targets
@@ -132,10 +130,10 @@ fn Row.new(block: Str, day: Day) -> Row {
   }
 }
 
-fn download(caller: SignedIn<Text>, request: Request, wanted: Query) -> Response {
+fn download(caller: SignedIn<Text>, request: Request, wanted: RangeQuery) -> Response {
   database.read(request, state => {
     viewer = access.viewer_for(caller)
-    (blocks, dates) = checked(wanted, state, viewer)
+    (blocks, dates) = blocks_and_dates(wanted, state, viewer)
 
     // With :words, a block called 3-4 isn't shown as a date.
     var sheet = csv.Writer.for_people(',', [:words])
