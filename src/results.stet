@@ -4,9 +4,9 @@ import error
 import json { Json }
 import time
 import server/http { Request, Response, SignedIn }
-import server/sheets
 import server/verbs { Verbs }
 import ./access { Viewer }
+import ./downloads { Sheet }
 import ./inputs { RangeQuery }
 import ./state { DayResult, State, database }
 import ./totals { DegreeDays, Status }
@@ -109,13 +109,11 @@ fn list(caller: SignedIn<Text>, request: Request, wanted: RangeQuery) -> DaysRep
 
 fn download(caller: SignedIn<Text>, request: Request, wanted: RangeQuery) -> Response {
   database.read(request, state => {
-    // With :words, a block called 3-4 isn't shown as a date.
-    var sheet = csv.Writer.for_people(',', [:words])
-    sheet.write_header<Row>()
+    var sheet = Sheet<Row>()
     for row in find_rows(wanted, state, access.viewer_for(caller), max_sheet_days) {
-      sheet.write_record(row) catch _ { panic("a Row fits its own header") }
+      sheet.add(row)
     }
 
-    sheets.download("days-{wanted.from}-to-{wanted.to}.csv", sheet)
+    sheet.download("days", wanted.from, wanted.to)
   })
 }

@@ -3,9 +3,9 @@ import csv
 import error
 import json { Json }
 import server/http { Request, Response, SignedIn }
-import server/sheets
 import server/verbs { Verbs }
 import ./access { Viewer }
+import ./downloads { Sheet }
 import ./heat { Day, Status }
 import ./inputs { RangeQuery }
 import ./state { State, Target, database }
@@ -134,16 +134,11 @@ fn download(caller: SignedIn<Text>, request: Request, wanted: RangeQuery) -> Res
   database.read(request, state => {
     viewer = access.viewer_for(caller)
     (blocks, dates) = blocks_and_dates(wanted, state, viewer)
-
-    // With :words, a block called 3-4 isn't shown as a date.
-    var sheet = csv.Writer.for_people(',', [:words])
-    sheet.write_header<Row>()
+    var sheet = Sheet<Row>()
     for name in blocks {
-      for day in heat.season(state, viewer, name, dates) {
-        sheet.write_record(Row(name, day)) catch _ { panic("a Row fits its own header") }
-      }
+      for day in heat.season(state, viewer, name, dates) { sheet.add(Row(name, day)) }
     }
 
-    sheets.download("season-{dates.from}-to-{dates.to}.csv", sheet)
+    sheet.download("season", dates.from, dates.to)
   })
 }
