@@ -1,16 +1,27 @@
-// Checks the blocks and dates that a request asks about.
+// Checks the blocks, dates and times that a request asks about.
 import error
 import server/http
 import ./access { Viewer }
 import ./state { State }
-import ./weather { Date, DateRange }
+import ./weather { Date, DateRange, Instant, Period }
 
 pub fn date_range(from: Date, to: Date) -> DateRange {
-  if to < from {
-    fail error.with_field(error.bad_request("can't be before from"), "to")
-  }
-
+  if to < from { fail runs_backward() }
   DateRange { from, to }
+}
+
+pub fn period(from_text: Str, to_text: Str) -> Period {
+  (from, to) = (instant("from", from_text), instant("to", to_text))
+  if to < from { fail runs_backward() }
+  Period { from, to }
+}
+
+fn instant(field: Str, text: Str) -> Instant {
+  error.check_field(field, weather.parse_instant(text), weather.instant_rule)
+}
+
+fn runs_backward() -> error.Error {
+  error.with_field(error.bad_request("can't be before from"), "to")
 }
 
 // Returns the names in order, each once, or fails unless they're all the viewer's blocks.

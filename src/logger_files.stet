@@ -1,7 +1,6 @@
 // Reads a field logger's file, which is CSV with the columns `time` and `temperature_c`.
 import csv
-import time
-import ./weather { Celsius, Degrees, Instant, Reading }
+import ./weather { Celsius, Degrees, Reading }
 
 const max_columns = 1_000
 const line_breaks = ascii_set("\r\n")
@@ -43,10 +42,8 @@ pub fn read(contents: [u8]) -> LoggerFile fails BadFile {
       continue
     }
 
-    at = parse_time(rows.row[time_column].trim()) else fail BadFile {
-      line: rows.line,
-      reason: "time must be from 1970 to 2099 and have an offset, as in 2026-04-01T05:00:00+02:00",
-    }
+    at = weather.parse_instant(rows.row[time_column].trim())
+      else fail BadFile { line: rows.line, reason: "time {weather.instant_rule}" }
 
     temperature = parse_temperature(cell)
       else fail BadFile { line: rows.line, reason: "temperature_c must be a number from -90 to 70" }
@@ -76,8 +73,6 @@ fn next_row(edit rows: csv.Reader) -> Bool fails BadFile {
 fn only_column(names: [Text], wanted: Str) -> Size? {
   if names.count(name => name == wanted) == 1 { names.find(wanted) } else { none }
 }
-
-pub fn parse_time(cell: Str) -> Instant? { Instant.of(try time.parse(cell)) }
 
 // Loggers often print more digits than they can measure, so this rounds to a hundredth.
 fn parse_temperature(cell: Str) -> Celsius? {

@@ -4,11 +4,10 @@ import json { Json }
 import server/http { Request, Response, SignedIn }
 import server/verbs { Verbs }
 import ./access
-import ./logger_files
+import ./inputs
 import ./readings
 import ./state { database }
 import ./turns
-import ./weather { Instant, Period }
 
 // A removal is made in one change, which other writers wait for.
 const max_period = 24h * 366
@@ -22,29 +21,13 @@ data Unwanted is Json { block: Text, from: Text, to: Text }
 data Removed is Json { removed: Int }
 
 fn remove(caller: SignedIn<Text>, request: Request, unwanted: Unwanted) -> Response {
-  period = checked_period(instant("from", unwanted.from), instant("to", unwanted.to))
+  period = inputs.period(unwanted.from, unwanted.to)
+  if period.to - period.from > max_period {
+    fail error.with_field(error.bad_request("can be at most 366 days after from"), "to")
+  }
+
   turns.in_turn(() => database.write(request, caller, (state, tx) => {
     removed = readings.remove(edit state, access.writer_for(tx), unwanted.block, period)
     http.json_of(200, Removed { removed })
   }))
-}
-
-fn instant(field: Str, text: Str) -> Instant {
-  error.check_field(
-    field,
-    logger_files.parse_time(text),
-    "must be from 1970 to 2099 and have an offset, as in 2026-04-01T05:00:00+02:00",
-  )
-}
-
-fn checked_period(from: Instant, to: Instant) -> Period {
-  if to < from {
-    fail error.with_field(error.bad_request("can't be before from"), "to")
-  }
-
-  if to - from > max_period {
-    fail error.with_field(error.bad_request("can be at most 366 days after from"), "to")
-  }
-
-  Period { from, to }
 }

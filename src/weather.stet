@@ -44,6 +44,12 @@ pub fn DateRange.nth(self, index: Int) -> Date {
 
 pub type Instant = Moment where Date.of(time.date(it)) is not none
 
+// Reads RFC 3339. `instant_rule` tells whoever sent the text what it has to be.
+pub fn parse_instant(text: Str) -> Instant? { Instant.of(try time.parse(text)) }
+
+pub const instant_rule: Literal =
+  "must be from 1970 to 2099 and have an offset, as in 2026-04-01T05:00:00+02:00"
+
 // The time from one instant to another, including both.
 pub data Period { from: Instant, to: Instant } where from <= to
 
