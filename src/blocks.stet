@@ -6,7 +6,7 @@ import server/http { Request, Response, SignedIn }
 import server/private_rows { Private }
 import server/verbs { Verbs }
 import ./access
-import ./state { Block, BlockName, Settings, Targets, database }
+import ./state { Block, Name, Settings, Targets, database }
 import ./weather { Celsius, Thresholds }
 
 pub fn add_routes(edit router: http.Router<Text>) {
@@ -68,7 +68,7 @@ fn WantedSettings.checked(self) -> Settings {
 
 // Adds a block, or replaces its settings and targets.
 fn save(caller: SignedIn<Text>, request: Request, block: Str, wanted: WantedSettings) -> Response {
-  name = error.check_field("block", BlockName.of(block), "must be 1 to 64 of a-z, 0-9, - and _")
+  name = error.check_field("block", Name.of(block), "must be 1 to 64 of a-z, 0-9, - and _")
   settings = wanted.checked()
   database.write(request, caller, (state, tx) => {
     key = (tx.user_id, name)

@@ -17,8 +17,9 @@ const estate_quota = Quota { blocks: 500, days_of_readings: 5_000_000, backfills
 
 const name_bytes = ascii_set("abcdefghijklmnopqrstuvwxyz0123456789-_")
 
-// A name is used as it is in paths and forms, so it has nothing that would need escaping.
-pub type BlockName = Text
+// The name of a block or a target. A block's is used as it is in paths and forms, so it has nothing
+// that would need escaping.
+pub type Name = Text
   where 1 <= it.size <= 64 and it.skip(0, name_bytes) == it.size,
     "must be 1 to 64 lower-case letters, digits, - or _"
 
@@ -28,7 +29,7 @@ pub data Settings { zone: Text, thresholds: Thresholds }
 pub type TargetHeat = DegreeDays where 0.01 <= it <= 99_999.99
 
 // A heat total that a manager is waiting for, such as the one for harvest.
-pub data Target { name: BlockName, degree_days: TargetHeat }
+pub data Target { name: Name, degree_days: TargetHeat }
 pub Target is Json
 
 pub type Targets = List<Target> where it.size <= 10, "can have at most 10 targets"
