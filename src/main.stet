@@ -56,7 +56,8 @@ fn main() {
   host = settings.host("HOST") else "127.0.0.1"
   port = settings.port("PORT") else 8080
 
-  // `calls_per_tenant` keeps one estate's waiting uploads from taking every slot.
+  // `calls_per_tenant` keeps one estate from taking every slot. An estate is two tenants, so it may
+  // have this many uploads and removals open, and as many other requests. See `turns.tenant_for`.
   http_config = http.Config { max_body: 65_536, calls_per_tenant: 128, logged_params: ["block"] }
 
   // Each of an estate's loggers may log in by itself, and mustn't end the others' sessions.

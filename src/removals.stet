@@ -13,6 +13,7 @@ import ./turns
 const max_period = 24h * 366
 
 pub fn add_routes(edit router: http.Router<Text>) {
+  // `turns.tenant_for` knows a removal by this path, so change the two together.
   router.with(http.Options { time_limit: 2m }, group => group.write("DELETE /readings", remove))
 }
 

@@ -1,4 +1,4 @@
-// Adds up a day's hours into degree days and frost hours.
+// Adds up the hours of a day or a night into degree days and frost hours.
 import server/store
 import ./hours { Hour }
 import ./weather { Celsius, Thresholds }
@@ -12,7 +12,8 @@ pub data Range { low: DegreeDays, high: DegreeDays }
 
 pub spec fn Range.is_within(self, wider: Range) -> Bool { wider.low <= @low <= @high <= wider.high }
 
-// Only this module can make one, so every stored day keeps the claims below.
+// The figures for a day or a night. A day's are stored, and a night's are only shown, without their
+// degree days. Only this module can make one, so all of them keep the claims below.
 pub type Totals {
   pub readonly thresholds: Thresholds,
   pub readonly hours: Size,
@@ -21,16 +22,16 @@ pub type Totals {
   pub readonly degree_days: DegreeDays?,
   pub readonly frost_hours: Size,
 
-  // Only an incomplete day has this, and not if it was stored before there were seasons.
+  // Only incomplete totals have this, and not if they were stored before there were seasons.
   pub readonly incomplete_range: Range? = none,
 }
   // Degree days are between zero and the cap minus the base.
   claim if @degree_days is some(warmth) {
     0 <= warmth.units <= @thresholds.cap.units - @thresholds.base.units
   }
-  // An incomplete day has no degree days, and every other day has.
+  // There are degree days exactly when no hour is missing.
   claim (@degree_days is none) == (@missing_hours > 0)
-  // Frost hours never exceed the day's hours, even leaving out the missing ones.
+  // Frost hours never exceed the hours, even leaving out the missing ones.
   claim @frost_hours <= @hours - @missing_hours
   // A range keeps the same limits as degree days.
   claim if @incomplete_range is some(range) {
@@ -66,7 +67,7 @@ pub fn Totals.range(self) -> Range? {
   Range { low: warmth, high: warmth }
 }
 
-// These say what a day's figures are, for claims. They share no code with what they check.
+// These say what the figures are, for claims. They share no code with what they check.
 spec fn exact_warmth(hour: Hour, thresholds: Thresholds, if_missing: Celsius) -> Int {
   temperature = match hour {
     :measured(t) | :estimated(t) => t
@@ -143,7 +144,7 @@ pub fn add_up(hours: [Hour], thresholds: Thresholds) -> Totals {
   claim (result.status() is :incomplete) == hours.any(hour => hour is :missing)
   claim (result.status() is :measured) == hours.all(hour => hour is :measured(_))
 
-  // No frost is overlooked, and a day that stayed cold doesn't seem to ripen anything.
+  // No frost is overlooked, and hours that stayed cold don't seem to ripen anything.
   claim if hours.any(hour => is_frost_hour(hour, thresholds)) {
     result.known_frost_hours() is some(frost) and frost > 0
   }

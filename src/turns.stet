@@ -4,8 +4,8 @@ import server/http { Request, Response }
 import server/slots
 
 // Names the tenant that an estate's request counts against. Its uploads and removals are one, so
-// that they share a turn. The rest are another, so that slow loggers can't shut out a manager. The
-// path is decoded because the router decodes it too.
+// that they share a turn. The rest are another, so that slow loggers can't shut out a manager. This
+// goes by the path of the routes in uploads.stet and removals.stet, decoded as the router does.
 pub fn tenant_for(estate: Str, request: Request) -> Text {
   if request.path.percent_decode() == "/readings" { "{estate}/readings" } else { estate }
 }

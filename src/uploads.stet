@@ -17,6 +17,7 @@ import ./turns
 const max_block_days = 10_000
 
 pub fn add_routes(edit router: http.Router<Text>) {
+  // `turns.tenant_for` knows an upload by this path, so change the two together.
   router.with(http.Options { max_body: 8 << 20, time_limit: 2m }, group => {
     group.write("POST /readings", add_batch)
   })
