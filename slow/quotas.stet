@@ -1,43 +1,21 @@
 // Fills an estate's quotas of readings and backfills in the built server. That takes minutes, so
 // the gate doesn't run it. README.md says how to.
 import exec
-import json { Json }
-import multipart
-import settings
+import json
 import tasks
 import web
-
-data Login is Json { name: Text, password: Text }
-data Joined is Json { token: Text }
+import /test/support/served { add_block, check, send_file, sign_up, start }
 
 const block_count = 500
 const days_per_block = 10_000
 const max_backfills = 1_000_000
 const callers = 50
 
-fn check(holds: Bool, what: Literal) {
-  if not holds { panic(what) }
-}
-
-fn sign_up(name: Str) -> web.Client {
-  url = settings.url("URL") else panic("URL isn't set")
-  var estate = web.Client { site: web.site(url), timeout: 2m }
-  login = json.encode(Login { name, password: "a long password" })
-  estate.auth = web.bearer_from_secret(copy estate.post_json<Joined>("/join", login).token, url)
-  estate
-}
-
-fn add_block(estate: web.Client, name: Str) {
-  _ = estate.request("/blocks/{name}", web.Request { method: "PUT", body: :json(`{"zone":"UTC"}`) })
-}
-
 // Sends one reading for each of these days since 1970, and returns the status.
-fn upload(estate: web.Client, block: Str, first: Int, count: Int) -> Int? {
+fn send_days(estate: web.Client, block: Str, first: Int, count: Int) -> Int {
   var file = "time,temperature_c\n"
   for day in first..first + count { file.add("{Moment.epoch() + 24h * day},5\n") }
-  form = multipart.encode([:file(block, "logger.csv", "text/csv", file)])
-  request = web.Request { method: "POST", body: :bytes(form.content_type, form.body) }
-  estate.send("/readings", request).status()
+  send_file(estate, block, file).status
 }
 
 fn remove_first_day(estate: web.Client, block: Str) -> Int? {
@@ -58,29 +36,26 @@ fn ask(estate: web.Client) -> Int? {
 }
 
 fn main() {
-  program = settings.program("PROGRAM") else panic("PROGRAM isn't set")
-  options = exec.Start { output: :pipe, overrides: exec.any_environment() }
-  :started(server) = exec.start(program, options) else panic("the server didn't start")
-  if Exec.stream(server, :output)?.next() is none { panic("the server didn't start") }
+  server = start(log: :discard)
   (ann, bo) = (sign_up("ann"), sign_up("bo"))
-  add_block(bo, "0")
+  add_block(bo, "0", "UTC")
 
   for block in 0..block_count {
-    add_block(ann, "{block}")
+    add_block(ann, "{block}", "UTC")
     check(
-      upload(ann, "{block}", 0, days_per_block) == 200,
+      send_days(ann, "{block}", 0, days_per_block) == 200,
       "readings within the quota were refused",
     )
   }
 
-  check(upload(ann, "0", days_per_block, 1) == 409, "a day over the quota wasn't refused")
-  check(upload(ann, "0", 0, 1) == 200, "a full estate couldn't correct a day")
-  check(upload(bo, "0", 0, 1) == 200, "another estate's readings were refused")
+  check(send_days(ann, "0", days_per_block, 1) == 409, "a day over the quota wasn't refused")
+  check(send_days(ann, "0", 0, 1) == 200, "a full estate couldn't correct a day")
+  check(send_days(bo, "0", 0, 1) == 200, "another estate's readings were refused")
   Console.print("5,000,000 days of readings were accepted, and no more")
 
   check(remove_first_day(ann, "0") == 200, "a full estate couldn't remove a day")
-  check(upload(ann, "0", days_per_block, 1) == 200, "a removed day still counted")
-  check(upload(ann, "0", 0, 1) == 409, "a removed day made room for two")
+  check(send_days(ann, "0", days_per_block, 1) == 200, "a removed day still counted")
+  check(send_days(ann, "0", 0, 1) == 409, "a removed day made room for two")
 
   tasks.each_index(callers, _ => {
     for _ in 0..max_backfills / callers {

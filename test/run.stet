@@ -3,15 +3,12 @@
 import exec
 import io
 import json { Json }
-import multipart
-import settings
 import tasks
 import time
 import unix
 import web
+import ./support/served { add_block, check, log_in, send_file, sign_up, start }
 
-data Login is Json { name: Text, password: Text }
-data Joined is Json { token: Text }
 data Wanted is Json { blocks: List<Text>, from: Text, to: Text }
 data Backfill is Json { id: Text, status: Text }
 data Target { name: Text, degree_days: Int }
@@ -20,40 +17,6 @@ data Unwanted is Json { block: Text, from: Text, to: Text }
 
 const block_count = 40
 const days_in_decade = 3_653
-
-// Starts the server, and waits until it says that it's ready.
-fn start() -> exec.Child {
-  program = settings.program("PROGRAM") else panic("PROGRAM isn't set")
-  options = exec.Start { output: :pipe, error: :inherit, overrides: exec.any_environment() }
-  :started(server) = exec.start(program, options) else panic("the server didn't start")
-  if Exec.stream(server, :output)?.next() is none { panic("the server didn't start") }
-  server
-}
-
-fn check(holds: Bool, what: Literal) {
-  if not holds { panic(what) }
-}
-
-fn sign_up(name: Str) -> web.Client { signed_in("join", name) }
-
-fn signed_in(route: Str, name: Str) -> web.Client {
-  url = settings.url("URL") else panic("URL isn't set")
-  var estate = web.Client { site: web.site(url), timeout: 2m }
-  token = estate.post_json<Joined>("/{route}", json.encode(Login {
-    name,
-    password: "a long password",
-  })).token
-
-  estate.auth = web.bearer_from_secret(copy token, url)
-  estate
-}
-
-fn add_block(estate: web.Client, name: Str) {
-  _ = estate.request("/blocks/{name}", web.Request {
-    method: "PUT",
-    body: :json(`{"zone":"Europe/Paris"}`),
-  })
-}
 
 // Has readings that are `step` apart. Its days count from the start of 2000 in UTC.
 fn logger_file(first_day: Int, days: Int, step: Duration, temperature: Str) -> Text {
@@ -73,12 +36,7 @@ fn upload(
   file: Str,
   expected_status: Int = 200,
 ) -> ignorable web.Response {
-  form = multipart.encode([:file(block, "logger.csv", "text/csv", file)])
-  :response(reply) = estate.send("/readings", web.Request {
-    method: "POST",
-    body: :bytes(form.content_type, form.body),
-  }) else panic("a batch got no reply")
-
+  reply = send_file(estate, block, file)
   check(reply.status == expected_status, "a batch got the wrong status")
   reply
 }
@@ -244,7 +202,7 @@ fn restore_old_data() {
 }
 
 fn check_old_data() {
-  early = signed_in("login", "early")
+  early = log_in("early")
   check(
     early.get("/days?from=2026-07-01&to=2026-07-05").text().bytes == old_days,
     "the old days have changed",
