@@ -41,6 +41,24 @@ fn upload(
   reply
 }
 
+fn block_names() -> List<Text> { List.filled_by(block_count, i => "block-{i}") }
+
+// Its one batch has the most days that a batch may have, and nearly the most bytes.
+fn large_estate() -> web.Client {
+  estate = sign_up("ann")
+  for block in block_names() { add_block(estate, block) }
+  upload(estate, "block-0", logger_file(0, 10_000, 1h, "17.50000"))
+  estate
+}
+
+// Its valley has eight years of frost.
+fn frosty_estate() -> web.Client {
+  estate = sign_up("bo")
+  add_block(estate, "valley")
+  upload(estate, "valley", logger_file(0, 3_000, 1h, "-1"))
+  estate
+}
+
 // A thousand full days are the most that one batch may add to.
 fn check_full_days(estate: web.Client, block: Str) {
   for first_day in 0..1_000 by 200 { upload(estate, block, logger_file(first_day, 200, 1m, "5")) }
@@ -73,13 +91,94 @@ fn wait_until_done(estate: web.Client, id: Str) {
   }
 }
 
+// For 40 blocks, this is the most days that a sheet may have.
+fn sheet(estate: web.Client) -> Text {
+  estate.get("/days.csv?from=2005-01-01&to=2018-09-09").text()
+}
+
+// A morning check is made of these three, for the frosty estate.
+fn backfill_morning(estate: web.Client) {
+  morning = Wanted { blocks: ["valley"], from: "2008-01-02", to: "2008-01-02" }
+  wait_until_done(estate, ask(estate, morning))
+}
+
+fn check_stored_frost(estate: web.Client) {
+  check(sheet(estate).contains("valley,2008-01-02,measured,0.00,24,24,"), "the frost is wrong")
+}
+
+fn check_night(estate: web.Client) {
+  check(
+    estate.get("/night?date=2008-01-02").text().contains(`"frost_hours":15,"lowest_c":-1.00,`),
+    "the night is wrong",
+  )
+}
+
+fn whole_morning_check(estate: web.Client) {
+  backfill_morning(estate)
+  check_stored_frost(estate)
+  check_night(estate)
+}
+
+// Makes a morning check after each of the pauses, and panics with `what` if one is too slow.
+fn time_mornings<E>(
+  pauses: [Duration],
+  limit: Duration,
+  what: Literal,
+  morning_check: fn() fails E,
+) {
+  for pause in pauses {
+    _ = tasks.sleep(pause)
+    asked = Clock.monotonic()
+    morning_check()
+    check(Clock.monotonic() - asked < limit, what)
+  }
+}
+
+fn decade() -> Wanted {
+  Wanted { blocks: block_names(), from: "2008-01-01", to: "2017-12-31" }
+}
+
+// Starts a backfill of ten years, and returns its id while it's still running.
+fn check_morning_during_decade(estate: web.Client, other: web.Client) -> Text {
+  id = ask(estate, decade())
+  whole_morning_check(other)
+  check(not is_done(estate, id), "the morning check waited for another estate's ten years")
+  id
+}
+
+// Of the decade's blocks, only block-0 has readings for those years.
+fn check_decade_finishes(estate: web.Client, id: Str) {
+  wait_until_done(estate, id)
+  rows = sheet(estate)
+  check(rows.lines().size == 1 + block_count * days_in_decade, "days were lost in the crash")
+  check(rows.count(",measured,7.50,0,") == days_in_decade, "the degree days are wrong")
+}
+
+fn check_second_decade_is_identical(estate: web.Client) {
+  first = sheet(estate)
+  wait_until_done(estate, ask(estate, decade()))
+  check(sheet(estate) == first, "a second backfill stored different results")
+}
+
+// 500 days of each block is the most that a JSON reply may have.
+fn check_longest_reply(estate: web.Client) {
+  check(
+    estate.get("/days?from=2008-01-01&to=2009-05-14").json().at("days").items().count() == 20_000,
+    "the longest reply is wrong",
+  )
+  check(
+    estate.send("/days?from=2008-01-01&to=2009-05-15", web.Request {}).status() == 400,
+    "a longer reply wasn't refused",
+  )
+}
+
 fn remove(estate: web.Client, unwanted: Unwanted) -> Int {
   request = web.Request { method: "DELETE", body: :json(json.encode(unwanted)) }
   estate.request("/readings", request).json().at("removed").int()
 }
 
 // Removes the most that one request can, while another estate makes its morning check.
-fn check_largest_removal(estate: web.Client, other: web.Client, morning: Wanted) {
+fn check_largest_removal(estate: web.Client, other: web.Client) {
   add_block(estate, "dense")
   start_of_2024 = 8_766
   for first_day in 0..366 by 122 {
@@ -90,28 +189,17 @@ fn check_largest_removal(estate: web.Client, other: web.Client, morning: Wanted)
   year = Unwanted { block: "dense", from: "2024-01-01T00:00:00Z", to: "2025-01-01T00:00:00Z" }
   (removed, _) = tasks.all(
     () => remove(estate, year),
-    () => {
-      asked = Clock.monotonic()
-      wait_until_done(other, ask(other, morning))
-      check(Clock.monotonic() - asked < 5s, "the morning check waited for another estate's removal")
-    },
+    () => time_mornings(
+      [0s],
+      5s,
+      "the morning check waited for another estate's removal",
+      () => backfill_morning(other),
+    ),
   )
 
   check(removed == 527_041, "a year's removal took the wrong number of readings")
   a_minute_on = Unwanted { ..year, from: "2024-01-01T00:01:00Z", to: "2025-01-01T00:01:00Z" }
   check(remove(estate, a_minute_on) == 1, "a year's removal didn't leave one reading")
-}
-
-// For 40 blocks, this is the most days that a sheet may have.
-fn sheet(estate: web.Client) -> Text {
-  estate.get("/days.csv?from=2005-01-01&to=2018-09-09").text()
-}
-
-fn check_night(estate: web.Client) {
-  check(
-    estate.get("/night?date=2008-01-02").text().contains(`"frost_hours":15,"lowest_c":-1.00,`),
-    "the night is wrong",
-  )
 }
 
 // Asks for the largest night many times at once, while another estate looks at its own.
@@ -125,12 +213,12 @@ fn check_largest_night(other: web.Client) {
 
   (replies, _) = tasks.all(
     () => tasks.map_index(8, _ => estate.get("/night?date=2000-01-03")),
-    () => for _ in 0..5 {
-      _ = tasks.sleep(200ms)
-      asked = Clock.monotonic()
-      check_night(other)
-      check(Clock.monotonic() - asked < 3s, "the morning check waited for another estate's nights")
-    },
+    () => time_mornings(
+      [200ms; 5],
+      3s,
+      "the morning check waited for another estate's nights",
+      () => check_night(other),
+    ),
   )
 
   row = `"status":"measured","hours":15,"estimated_hours":0,"missing_hours":0,"frost_hours":15,`
@@ -141,7 +229,7 @@ fn check_largest_night(other: web.Client) {
 }
 
 // Asks for the largest season many times at once, while another estate makes its morning check.
-fn check_largest_season(other: web.Client, morning: Wanted) {
+fn check_largest_season(other: web.Client) {
   estate = sign_up("cy")
   targets = List.filled_by(10, i => Target { name: "stage-{i}", degree_days: 7_311 + i })
   settings_json = json.encode(Block { zone: "Europe/Paris", targets })
@@ -163,14 +251,12 @@ fn check_largest_season(other: web.Client, morning: Wanted) {
 
   (replies, _) = tasks.all(
     () => tasks.map_index(32, _ => estate.get("/season?from=2024-01-01&to=2024-12-31")),
-    () => for _ in 0..5 {
-      _ = tasks.sleep(200ms)
-      asked = Clock.monotonic()
-      wait_until_done(other, ask(other, morning))
-      check(sheet(other).contains("valley,2008-01-02,measured,0.00,24,24,"), "the frost is wrong")
-      check_night(other)
-      check(Clock.monotonic() - asked < 3s, "the morning check waited for another estate's seasons")
-    },
+    () => time_mornings(
+      [200ms; 5],
+      3s,
+      "the morning check waited for another estate's seasons",
+      () => whole_morning_check(other),
+    ),
   )
 
   for reply in replies {
@@ -229,54 +315,30 @@ fn check_old_data() {
   )
 }
 
+fn check_clean_stop(take server: exec.Child) {
+  // On Windows, :term is a kill.
+  stopped = exec.stop(server, :term, 10s)
+  check(stopped is :exited(0) or Process.system() is :windows, "the server didn't stop cleanly")
+}
+
 fn main() {
   restore_old_data()
   var server = start()
   check_old_data()
 
-  (ann, bo) = (sign_up("ann"), sign_up("bo"))
-  blocks = List<Text>.filled_by(block_count, i => "block-{i}")
-  for block in blocks { add_block(ann, block) }
-  add_block(bo, "valley")
-
-  // The first is the most days that a batch may have, and nearly the most bytes.
-  upload(ann, "block-0", logger_file(0, 10_000, 1h, "17.50000"))
-  upload(bo, "valley", logger_file(0, 3_000, 1h, "-1"))
+  (ann, bo) = (large_estate(), frosty_estate())
   check_full_days(ann, "block-1")
 
-  morning = Wanted { blocks: ["valley"], from: "2008-01-02", to: "2008-01-02" }
-  decade = Wanted { blocks, from: "2008-01-01", to: "2017-12-31" }
-  long = ask(ann, decade)
-  wait_until_done(bo, ask(bo, morning))
-  check(sheet(bo).contains("valley,2008-01-02,measured,0.00,24,24,"), "the frost is wrong")
-  check_night(bo)
-  check(not is_done(ann, long), "the morning check waited for another estate's ten years")
-
+  // The server is killed partway through Ann's backfill.
+  unfinished = check_morning_during_decade(ann, bo)
   _ = exec.stop(server, :kill, 0s)
   server = start()
-  wait_until_done(ann, long)
-  first = sheet(ann)
-  check(first.lines().size == 1 + block_count * days_in_decade, "days were lost in the crash")
-  check(first.count(",measured,7.50,0,") == days_in_decade, "the degree days are wrong")
+  check_decade_finishes(ann, unfinished)
+  check_second_decade_is_identical(ann)
 
-  wait_until_done(ann, ask(ann, decade))
-  check(sheet(ann) == first, "a second backfill stored different results")
-
-  // 500 days of each block is the most that a JSON reply may have.
-  check(
-    ann.get("/days?from=2008-01-01&to=2009-05-14").json().at("days").items().count() == 20_000,
-    "the longest reply is wrong",
-  )
-  check(
-    ann.send("/days?from=2008-01-01&to=2009-05-15", web.Request {}).status() == 400,
-    "a longer reply wasn't refused",
-  )
-
-  check_largest_removal(ann, bo, morning)
-  check_largest_season(bo, morning)
+  check_longest_reply(ann)
+  check_largest_removal(ann, bo)
+  check_largest_season(bo)
   check_largest_night(bo)
-
-  // On Windows, :term is a kill.
-  stopped = exec.stop(server, :term, 10s)
-  check(stopped is :exited(0) or Process.system() is :windows, "the server didn't stop cleanly")
+  check_clean_stop(server)
 }
