@@ -176,21 +176,21 @@ fn by_hour(readings: [Reading], local: Zone, date: Date) -> List<List<Reading>> 
   }
 
   (start, end) = bounds(local, date)
-  own = readings.filter(reading => start <= reading.at < end)
   hour_count = Size((end - start).seconds() / 3600)
-  prove every hour in 0..hour_count {
-    identical(
-      own.filter(reading => hour_of(reading.at, start, hour_count) == hour),
-      readings.filter(reading => is_in_hour(reading.at, local, date, hour, hour_count)),
-    )
-  } by {
-    same_hour(readings, local, date, start, end, hour, hour_count)
+  if hour_count == 0 { return [] }
+  var taken = List<List<Reading>>.filled(hour_count, [])
+  for done, reading in readings {
+    invariant taken.size == hour_count and every hour in 0..hour_count {
+      identical(
+        taken[hour],
+        readings[..done].filter(it => is_in_hour(it.at, local, date, hour, hour_count)),
+      )
+    }
+
+    if start <= reading.at < end { taken[hour_of(reading.at, start, hour_count)].push(reading) }
   }
 
-  List.filled_by(
-    hour_count,
-    hour => own.filter(reading => hour_of(reading.at, start, hour_count) == hour),
-  )
+  taken
 }
 
 // When a day begins, and when the next does.

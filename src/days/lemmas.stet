@@ -16,11 +16,7 @@ pub proof fn other_days_are_ignored(
   claim work_out(a, local, date, thresholds) == work_out(b, local, date, thresholds)
   claim timed_hours(a, local, date) == timed_hours(b, local, date)
 
-  (start, end) = bounds(local, date)
-  prove a.filter(reading => start <= reading.at < end)
-    == a.filter(reading => is_in_day(reading.at, local, date))
-  prove b.filter(reading => start <= reading.at < end)
-    == b.filter(reading => is_in_day(reading.at, local, date))
+  same_hours(a, b, local, date)
 }
 
 // No estimate draws on readings whose clock showed different dates, and any other gap between two

@@ -1,29 +1,36 @@
 // Facts that the proofs in days.stet and lemmas.stet use along the way.
 part of days
 
-// Choosing the day's readings, and then an hour's, finds just those that were taken in that hour.
-proof fn same_hour(
-  readings: [Reading],
-  local: Zone,
-  date: Date,
-  start: Moment,
-  end: Moment,
-  hour: Int,
-  hour_count: Size,
-) {
-  require 0 <= hour < hour_count
-  require start == local.start_of_day(date),
-    date.plus_days(1) is some(next) and end == local.start_of_day(next)
+// Readings that are the same within the day are the same within each of its hours.
+proof fn same_hours(a: [Reading], b: [Reading], local: Zone, date: Date) {
+  require a.filter(reading => is_in_day(reading.at, local, date))
+    == b.filter(reading => is_in_day(reading.at, local, date))
 
+  claim identical(by_hour(a, local, date), by_hour(b, local, date))
+
+  hour_count = length(local, date)
+  prove every hour in 0..hour_count {
+    identical(
+      a.filter(reading => is_in_hour(reading.at, local, date, hour, hour_count)),
+      b.filter(reading => is_in_hour(reading.at, local, date, hour, hour_count)),
+    )
+  } by {
+    hour_is_in_day(a, local, date, hour, hour_count)
+    hour_is_in_day(b, local, date, hour, hour_count)
+  }
+}
+
+// Choosing the day's readings, and then an hour's, finds just those that were taken in that hour.
+proof fn hour_is_in_day(readings: [Reading], local: Zone, date: Date, hour: Int, hour_count: Int) {
   claim identical(
     readings
-      .filter(reading => start <= reading.at < end)
-      .filter(reading => hour_of(reading.at, start, hour_count) == hour),
+      .filter(reading => is_in_day(reading.at, local, date))
+      .filter(reading => is_in_hour(reading.at, local, date, hour, hour_count)),
     readings.filter(reading => is_in_hour(reading.at, local, date, hour, hour_count)),
   )
 
-  if readings.last() is some(last) {
-    same_hour(readings[..readings.size - 1], local, date, start, end, hour, hour_count)
+  if not readings.is_empty() {
+    hour_is_in_day(readings[..readings.size - 1], local, date, hour, hour_count)
   }
 }
 
