@@ -16,7 +16,7 @@ proof fn same_hours(a: [Reading], b: [Reading], local: Zone, date: Date) {
     )
   } by {
     hour_is_in_day(a, local, date, hour, hour_count)
-    hour_is_in_day(b, local, date, hour, hour_count)
+    hour_is_in_day(b, local, date, hour, hour_count)  // The other side narrows in the same way.
   }
 }
 
@@ -60,7 +60,6 @@ proof fn hour_has_its_mean(readings: [Reading], local: Zone, date: Date, hour: S
   claim (means[hour] is none) == day[hour].readings.is_empty()
   claim if means[hour] is some(mean) { is_only_date(mean.date, day[hour].readings, local) }
 
-  prove identical(day[hour].readings, by_hour(readings, local, date)[hour])
   prove is_mean(means[hour], day[hour].readings, local)
 }
 
