@@ -1,31 +1,41 @@
 # Vineyard Degree Day Backfiller
 
-An HTTP service that turns field loggers' temperatures into daily growing degree days and frost
-hours for each block of a vineyard. It fills gaps within a day, and never across midnight. It shows
-last night's frost, adds up a season, and says when each heat target was reached. Many estates can
-share it: backfills take turns, a hundred days at a time, and go on after a restart.
+This HTTP service helps vineyard managers time their harvest and their frost protection. Loggers in
+the field upload temperatures, in Celsius, for each block of vines. From those it works out two
+figures for each block and day:
+
+- **Degree days** measure the warmth that ripens grapes. They're how far the temperature was above a
+  base, on average over the day, and warmth above a cap doesn't count. With the usual base of 10 and
+  cap of 30, a whole day at 16 adds 6 degree days, and a whole day at 35 adds 20.
+- **A frost hour** is an hour whose temperature was below the frost threshold, which is usually 0.
+
+Working out those figures for a range of dates, and storing them, is called a backfill. Hours go
+missing when a battery dies or a radio drops, so a backfill estimates them from the readings on each
+side, but never across midnight. The service also shows last night's frost, and adds up a season's
+degree days to say when a target, such as the total for harvest, was reached.
+
+Each vineyard has one account, which is called an estate. Many estates can share the service, since
+their backfills take turns, a hundred days at a time. A backfill goes on after a restart.
 
 ## Running it
+
+Build the server and start it, from the top of this project:
 
     stet build
     tmp/main
 
 It listens on 127.0.0.1:8080, and keeps its data in data/. `HOST`, `PORT` and `DATA` change those.
-It doesn't speak TLS, so put a proxy in front of it before loggers send passwords over a network.
-The proxy has to be on the same machine or at a private address, and add each caller's address to the
-end of `X-Forwarded-For`. Then start the server like this:
 
-    STET_BEHIND_PROXY=https tmp/main
+Leave it running, and **open a second terminal with bash.** You'll need curl 7.82 or later. These
+commands move to a scratch folder, sign up an estate, and define `api`, which sends a request as that
+estate. If you've signed up before, write `/login` in place of `/join`.
 
-Without that setting, all callers have the proxy's address, so a stranger's wrong passwords can get
-your right one refused. Don't set it if callers can reach the server without the proxy, or they could
-pass for other addresses.
-
-Sign up an estate, add a block, upload a logger's file, backfill, and download the sheet:
-
+    cd "$(mktemp -d)"
     TOKEN=$(curl -s 127.0.0.1:8080/join --json '{"name":"clos-ann","password":"a long password"}' |
       sed 's/.*"token":"\([^"]*\)".*/\1/')
     api() { curl -s -H "Authorization: Bearer $TOKEN" "127.0.0.1:8080$@"; echo; }
+
+Now add a block, upload a logger's file, backfill two days, and download the sheet:
 
     api /blocks/north -X PUT --json '{"zone":"Europe/Paris"}'
     printf '%s\n' time,temperature_c 2026-04-01T00:00:00+02:00,-2 2026-04-01T14:00:00+02:00,19 \
@@ -35,11 +45,29 @@ Sign up an estate, add a block, upload a logger's file, backfill, and download t
     sleep 1
     api '/days.csv?from=2026-04-01&to=2026-04-02'
 
-That gives:
+The last gives:
 
     block,date,status,degree_days,frost_hours,hours,estimated_hours,missing_hours,zone,base_c,cap_c,frost_c
     north,2026-04-01,estimated,2.14,2,24,21,0,Europe/Paris,10.00,30.00,0.00
     north,2026-04-02,incomplete,,1,24,0,23,Europe/Paris,10.00,30.00,0.00
+
+The 1st had three readings, so its other 21 hours were estimated. The 2nd had only one, so its gaps
+reach midnight, and it has no degree days.
+
+The later examples go on from this one. Run them in order in the same bash terminal, since they use
+its `api` and its block.
+
+## Behind a proxy
+
+The server doesn't speak TLS, so put a proxy in front of it before loggers send passwords over a
+network. The proxy has to be on the same machine or at a private address, and add each caller's
+address to the end of `X-Forwarded-For`. Then start the server like this:
+
+    STET_BEHIND_PROXY=https tmp/main
+
+Without that setting, all callers have the proxy's address, so a stranger's wrong passwords can get
+your right one refused. Don't set it if callers can reach the server without the proxy, or they could
+pass for other addresses.
 
 ## Routes
 
@@ -66,9 +94,10 @@ That gives:
   Such a file gets 400 `bad_file`, with the line on which that row begins. A ditto mark (`"`) opens a
   quoted cell, so write it as `""""`.
 - **Sending a file twice is harmless,** so an upload's `Idempotency-Key` is ignored.
-- **A logger has to retry after a 429.** An estate may have 128 uploads and removals open at once. A
-  further one stores nothing, and its `Retry-After` says how long to wait. They don't count against
-  the estate's other requests, so stuck loggers can't get a morning check refused.
+- **A logger has to retry after a 429 or a 503.** An estate may have 128 uploads and removals open at
+  once. A further one gets 429 and stores nothing, and its `Retry-After` says how long to wait. A 503
+  means that the server was too busy to take the upload. Open uploads don't count against the
+  estate's other requests, so stuck loggers can't get a morning check refused.
 
 ## The morning check
 
@@ -163,14 +192,19 @@ To get rid of wrong readings, remove up to 366 days of them at a time. That leav
 and the stored results stay as they are until you backfill those days again.
 
     api /readings -X DELETE --json \
-      '{"block":"north","from":"2026-07-10T10:00:00+02:00","to":"2026-07-10T13:00:00+02:00"}'
+      '{"block":"north","from":"2026-07-04T10:00:00+02:00","to":"2026-07-04T13:00:00+02:00"}'
+
+That gives:
+
+    {"removed":4}
 
 ## How a day is worked out
 
 A day runs from one midnight to the next in the block's zone, so it may have 23 or 25 hours. An
 hour's temperature is the mean of its readings. An hour without any is estimated on a straight line
-between the nearest measured hours of the same day. Degree days are the day's average of each hour's
-warmth above the base, up to the cap. A frost hour is one that's below the frost threshold.
+between the nearest measured hours of the same day, however far apart they are. Degree days and frost
+hours both come from those hourly temperatures, so the degree days differ from tables that use
+(minimum + maximum) / 2.
 
 Every reading counts in the hour in which it was taken, and in no other. Where clocks went back across
 midnight, the repeated stretch is part of the new day. A gap stays missing unless the clock showed one
@@ -186,119 +220,45 @@ NOTES.md has the finer rules and the limits.
 
 ## What's proved, and what's tested
 
-The proofs take the word of the store, of sign-in, and of the time zone library for local dates.
-They cover each step by itself, when it succeeds. It's only tested that valid requests are accepted,
-and that the routes and the workers give each step the right caller, block, settings and readings.
+The proofs trust the store, sign-in and the time zone library. They cover each step by itself, when
+it succeeds. It's only tested that valid requests are accepted, and that the routes and the workers
+give each step the right caller, block, settings and readings.
 
-**Proved of a day,** for any readings and thresholds:
-- Each reading counts in the hour in which it was taken, and in no other. An hour that has one is
-  never missing or estimated.
-- No reading from outside a day can change its result, and no estimate draws on readings whose clock
-  showed different dates.
-- An hour's temperature is the mean of just its own readings, rounded down.
-- An hour without a reading is filled unless its gap reaches midnight or its neighbors show two
-  dates, and the estimate lies on the line between them. A day is marked incomplete exactly when it
-  has such a gap.
-- Degree days are the average warmth of those hours, to the nearest hundredth. Frost hours,
-  estimated hours and missing hours are exact counts of them.
-- Degree days are between zero and the cap minus the base.
-- Frost hours never exceed the time from that day's midnight to the next.
-- The order of the readings makes no difference.
-- A row of `GET /days` or its sheet has the figures and settings of its stored result.
-- An incomplete day's low and high are its degree days with the missing hours at the base and at the
-  cap.
-- Readings for missing hours, whatever their temperatures, never lower a day's low or raise its high.
+**These are proved,** for any readings and thresholds:
+- **A day is worked out as the section above says,** whatever the order of its readings. No reading
+  from another day changes it, and no estimate draws on two dates. Degree days are between zero and
+  the cap minus the base, and frost hours never exceed the day's hours.
+- **A night's figures come from its two days' own hours,** and its lowest is the coldest reading of
+  the night. It's incomplete if the hour before or after midnight has no reading. Looking at it saves
+  nothing, though any signed-in request notes when its session was last used.
+- **A season counts each date once,** with the range that its status calls for, and its totals and
+  its targets' dates follow from those ranges. Readings for missing hours can only narrow a range.
+- **An upload keeps the last reading for each instant,** and never changes a stored temperature without
+  reporting a conflict. So order, repeats and the split into batches make no difference, unless an
+  instant is given two temperatures.
+- **A removal takes just its block's readings for its period,** and changes no stored result.
+- **Each turn of a backfill stores its next hundred days,** or all that are left, for the settings and
+  readings at that moment. This rests on three things that are only tested: that a day's readings are
+  all found in the store, that no zone is more than a day from UTC, and that each turn is saved once,
+  to its own backfill.
+- **An estate can change only its own data,** and can read only its own settings, temperatures, results
+  and backfills.
 
-**Proved of a night,** for any readings and thresholds:
-- Its hours are those of its two days that begin from 18:00 until 09:00, with the temperatures that
-  those days give them. So no estimate draws on two days.
-- Its frost hours, estimated hours and missing hours are counted exactly, and frost hours never
-  exceed the hours that aren't missing.
-- It's incomplete if the hour before midnight, or the hour after, has no reading.
-- Its lowest is the coldest reading in its hours, and the earliest in a tie. It has none only if
-  those hours have no reading.
-- A row of `GET /night` has those figures. Writing the time in `lowest_at` is only tested.
-- Looking at a night saves nothing, though any signed-in request notes when its session was last
-  used.
+**Take everything else as only tested,** including:
+- Reading files and requests, finding a night's readings and the results for `GET /days`, and writing
+  the JSON and the sheets.
+- That a backfill covers all its blocks and dates, and finishes despite crashes and disk faults. The
+  tests also race uploads, removals and backfills, and open data from before there were seasons.
+- That no estate can learn another's block names, or which dates have readings or results. How long a
+  reply takes isn't compared.
+- That callers' addresses are told apart behind a proxy, and that open uploads don't get their
+  estate's other requests refused.
+- That one estate's largest requests don't stall another's morning check. Estates still share the
+  cores, so when several flood the server at once, a check of 500 blocks can take many seconds.
 
-**Proved of a block's season:**
-- It has each date once, in order, with the status and range that the table above gives for its stored
-  result. So a result for another zone, base or cap is never added in.
-- No date's range is wider than that of an outdated one, or of one that hasn't been backfilled.
-- The totals are the sums of the lows and the highs. If no date's range widens, no total's does.
-- `earliest` and `latest` are the first dates on which those totals come to the target, and are null
-  only if there's none. The targets keep their order.
-
-Copying those figures into the season's sheet is only tested.
-
-**Proved of storing,** which together is why the same readings store identical results:
-- A file's readings are saved under their own block and date, and no other day's readings change.
-- What's kept for a date is the last reading that was sent for each instant. So the order, the split
-  into batches and any repeats make no difference, unless one instant is given two temperatures.
-- An upload never changes a stored temperature without counting it as a conflict. `conflicts` lists
-  just the blocks that have any, in order of name, with the right number, first and last.
-- A removal takes just that block's readings for its period, and returns their number. It leaves the
-  others as if those had never been sent, and changes no stored result. A day that it empties no
-  longer counts toward the quota.
-- Each turn of a backfill saves its next hundred days, or all that are left, and changes no other
-  day's result.
-- Each result is for its block's settings and readings at the moment that it's saved, even if they
-  changed while it was being worked out. No route or job can change them unnoticed.
-
-The last two rest on things that are only tested: that a day's readings are all found in the store,
-that no zone is more than a day away from UTC, and that each turn is saved once, to its own backfill.
-The tests include shuffled uploads, and uploads, removals and backfills that race.
-
-**Proved of estates:**
-- A request or a backfill can change only its own estate's data.
-- A request can read only its own estate's settings, temperatures, results and backfills. That it
-  can't learn another's block names, or which dates have readings or results, is only tested.
-- Another estate's backfills make no difference to what `GET /backfills/:id` answers, or to how it
-  refuses. This says nothing of how long it takes.
-- Other estates' writes wait while a batch is saved, but saving stops once it has gone through more
-  than 1,440,000 readings, stored or new. How long that takes is only measured.
-- A removal is refused, and changes nothing, unless the block is the estate's own.
-- A list of blocks is accepted exactly when they're all the estate's own. That backfills and queries
-  make this check is only tested.
-
-**Only tested:**
-- Reading files, finding a night's readings and the stored results for `GET /days`, and writing the
-  JSON and the sheets.
-- That each line's reading in an accepted file is taken in, and that an upload's `Idempotency-Key` is
-  ignored.
-- That an estate's open uploads don't get its other requests refused. With 3,000 stalled at once, its
-  night of 500 blocks took under 0.1 s.
-- That callers' addresses are told apart behind a proxy, with the command above, and that a caller
-  can't choose its own.
-- Checking a block's targets, listing a season's blocks once each and in order, counting its dates by
-  status, and refusing more than 366.
-- Listing a night's blocks once each and in order, and refusing a bad `date`.
-- That data from before there were seasons opens, and shows the same days.
-- Reading a removal's `from` and `to`, and refusing a period that's backward or too long.
-- How many days a backfill has in all, and so that it's only shown as `done` once it has covered
-  every block and date.
-- That no other reply depends on whether another estate has blocks, readings, results or backfills.
-  How long a reply takes isn't compared.
-- That an estate has at most two of the four workers, however many backfills it has open, and that
-  an estate with none goes ahead of another's second. So a morning check doesn't wait for a long
-  backfill. On four cores, ten years of 500 blocks took 47 s, and another estate's checks meanwhile
-  took at most 53 ms. Uploads cost others more: while four estates kept sending the costliest
-  batches, a check of 499 blocks took up to 3 s, and not its usual 0.07 s.
-- That removals don't stall a morning check. The largest takes about 0.2 s. While four estates each
-  sent 25 of those at once, uploading and backfilling one block's night took at most 0.5 s.
-- That seasons don't stall a morning check. The largest, 366 dates of 500 blocks, takes from 0.4 s to
-  1 s. While twelve estates each asked for 100 of those at once, another's check of 500 blocks took
-  at most 0.4 s. In such a flood, many of the seasons themselves get 503 or 504.
-- That `GET /night` doesn't queue behind another estate's work, though it shares the cores. For 500
-  blocks it takes 0.04 s with hourly readings, and 0.9 s with one a minute. While another estate
-  asked for 100 of the largest nights at once, those took at most 0.08 s and 2 s. In the twelve
-  estates' flood of seasons they took 0.5 s and 19 s, and a night of 20 blocks took 0.01 s.
-- That an accepted backfill finishes despite crashes and disk faults, and that a removal is done
-  whole or not at all.
-
-**Checked as the server runs:** the limits in NOTES.md. The tests try the quotas of readings and
-backfills at a small size, and don't reach the limit on sessions. This fills both quotas in the
-built server, which took 22 minutes on four cores:
+The limits in NOTES.md are checked as the server runs. The tests try the quotas of readings and
+backfills at a small size, and don't reach the limit on sessions. This fills both quotas in the built
+server, which takes about 20 minutes on four cores:
 
     stet build
     PROGRAM=$PWD/tmp/main DATA=$(mktemp -d) PORT=8090 URL=http://127.0.0.1:8090 \
