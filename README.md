@@ -258,7 +258,7 @@ give each step the right caller, block, settings and readings.
 
 The limits in NOTES.md are checked as the server runs. The tests try the quotas of readings and
 backfills at a small size, and don't reach the limit on sessions. This fills both quotas in the built
-server, which takes about 20 minutes on four cores:
+server, which takes from 10 to 25 minutes on four cores:
 
     stet build
     PROGRAM=$PWD/tmp/main DATA=$(mktemp -d) PORT=8090 URL=http://127.0.0.1:8090 \
